@@ -1,0 +1,118 @@
+// The closing rule of a TZif file, which is a POSIX TZ string such as EST5EDT,M3.2.0,M11.1.0.
+import scan { Scanner }
+import ./calendar { seconds_per_day, seconds_per_hour }
+import ./seasons { Change, Day, Seasons }
+import ./time_type { TimeType }
+import ./times { Instant }
+
+pub type Rule {
+  pub readonly text: Text,
+  // Whether it has a time of day that only version 3 of TZif allows.
+  pub readonly is_extended: Bool = false,
+  standard: TimeType,
+  daylight: Daylight? = none,
+}
+
+type Daylight { time_type: TimeType, seasons: Seasons }
+
+pub fn Rule.type_at(self, instant: Instant) -> TimeType {
+  if @daylight is some(daylight) and daylight.seasons.is_daylight(instant) {
+    daylight.time_type
+  } else {
+    @standard
+  }
+}
+
+// Returns an instant through which the type at `from` stays in effect.
+pub fn Rule.steady_through(self, from: Instant) -> Instant {
+  if @daylight is some(daylight) { daylight.seasons.steady_through(from) } else { Int.max_value() }
+}
+
+const digits = ascii_set("0123456789")
+const letters = ascii_set_where(c => c.is_letter())
+const max_offset_hours = 24
+const max_change_hours = 167
+const default_change_time = 2 * seconds_per_hour
+
+pub fn Rule.parse(text: Str) -> Rule {
+  var scanner = scan.new(text)
+  standard_name = read_abbreviation(edit scanner)
+  standard = TimeType(read_offset(edit scanner), standard_name)
+  if scanner.is_at_end() { return Rule { text, standard } }
+
+  name = read_abbreviation(edit scanner)
+  has_offset = not scanner.is_at_end() and scanner.peek_byte() != ','
+  offset = if has_offset { read_offset(edit scanner) } else { standard.offset + seconds_per_hour }
+  time_type = TimeType(offset, name, is_dst: true)
+  start = read_change(edit scanner, standard)
+  end = read_change(edit scanner, time_type)
+  if not scanner.is_at_end() { fail scanner.error("expected the end of the rule") }
+
+  has_signed_time = text.contains("/+") or text.contains("/-")
+  Rule {
+    text,
+    is_extended: has_signed_time or max(start.time, end.time) > seconds_per_day,
+    standard,
+    daylight: Daylight { time_type, seasons: Seasons(start, end) },
+  }
+}
+
+fn read_abbreviation(edit scanner: Scanner) -> Text {
+  is_quoted = scanner.eat("<")
+  name = scanner.eat_while(if is_quoted { time_type.portable_bytes } else { letters })
+  if name.size < 3 {
+    fail scanner.error("expected an abbreviation of at least 3 characters")
+  }
+
+  if is_quoted and not scanner.eat(">") { fail scanner.error("expected >") }
+  name
+}
+
+// POSIX counts west of UTC, and TZif counts east.
+fn read_offset(edit scanner: Scanner) -> Int { -read_time(edit scanner, max_offset_hours) }
+
+fn read_change(edit scanner: Scanner, before: TimeType) -> Change {
+  if not scanner.eat(",") {
+    fail scanner.error("expected a comma and the day that clocks change")
+  }
+
+  day = read_day(edit scanner)
+  time = if scanner.eat("/") {
+    read_time(edit scanner, max_change_hours)
+  } else {
+    default_change_time
+  }
+
+  Change { day, time, offset: before.offset }
+}
+
+fn read_day(edit scanner: Scanner) -> Day {
+  if scanner.eat("J") { return :julian(read_number(edit scanner, "a day", 1, 365)) }
+  if not scanner.eat("M") {
+    return :zero_based(read_number(edit scanner, "a day", 0, 365))
+  }
+
+  month = read_number(edit scanner, "a month", 1, 12)
+  if not scanner.eat(".") { fail scanner.error("expected a dot and a week") }
+  week = read_number(edit scanner, "a week", 1, 5)
+  if not scanner.eat(".") { fail scanner.error("expected a dot and a weekday") }
+  :weekday_of(month, week, read_number(edit scanner, "a weekday", 0, 6))
+}
+
+// Reads [+-]h[:mm[:ss]] as seconds.
+fn read_time(edit scanner: Scanner, max_hours: Int) -> Int {
+  is_negative = not scanner.eat("+") and scanner.eat("-")
+  var seconds = read_number(edit scanner, "hours", 0, max_hours) * seconds_per_hour
+  if scanner.eat(":") {
+    seconds += read_number(edit scanner, "minutes", 0, 59) * 60
+    if scanner.eat(":") { seconds += read_number(edit scanner, "seconds", 0, 59) }
+  }
+
+  if is_negative { -seconds } else { seconds }
+}
+
+fn read_number(edit scanner: Scanner, what: Str, low: Int, high: Int) -> Int {
+  start = scanner.offset()
+  if scanner.eat_while(digits).to_int() is some(number) and low <= number <= high { return number }
+  fail scanner.error_at(start, "expected {what} from {low} to {high}")
+}

@@ -1,0 +1,73 @@
+// When a yearly rule puts daylight-saving time in effect.
+import ./calendar { Date, Month, seconds_per_cycle, seconds_per_day }
+import ./times { Instant, Offset }
+
+// The ways in which a POSIX TZ string names a day of the year.
+pub type Day =
+  | julian(Int)                                 // Jn: from 1, never counting February 29
+  | zero_based(Int)                             // n: from 0, counting February 29
+  | weekday_of(Month, week: Int, weekday: Int)  // Mm.w.d: week 5 is the last, and Sunday is 0
+
+fn Day.number_in(self, year: Int) -> Int {
+  new_year = Date { year, month: 1, day: 1 }.day_number()
+  match self {
+    :julian(n) => new_year + if n >= 60 and calendar.is_leap_year(year) { n } else { n - 1 }
+    :zero_based(n) => new_year + n
+    :weekday_of(month, week, weekday) => {
+      first = Date { year, month, day: 1 }.day_number()
+      days = (weekday - calendar.weekday(first)).floor_mod(7) + (week - 1) * 7
+      first + if days < calendar.days_in_month(year, month) { days } else { days - 7 }
+    }
+  }
+}
+
+// A yearly change of the clocks, `time` seconds after the day starts on clocks set to `offset`.
+pub data Change { day: Day, time: Int, offset: Offset }
+
+fn Change.instant_in(self, year: Int) -> Instant {
+  @day.number_in(year) * seconds_per_day + @time - @offset
+}
+
+// The instants at which daylight-saving time starts and ends, in turn, over the 400 years from
+// 1970. The calendar repeats, so they answer for all time.
+pub type Seasons { switches: List<Instant> }
+  where every i in 1..switches.size { switches[i - 1] < switches[i] }
+
+pub fn Seasons.new(start: Change, end: Change) -> Seasons {
+  var switches = List<Instant>()
+
+  // A season may begin a week before its year, or end a week after the next one.
+  for year in 1968..=1970 + calendar.years_per_cycle {
+    from = start.instant_in(year)
+    until = end.instant_in(if end.instant_in(year) < from { year + 1 } else { year })
+    if until <= from { continue }
+
+    // Seasons that meet are joined, which is how a rule says "all year".
+    if switches.last() is some(previous_end) and from <= previous_end {
+      switches[switches.size - 1] = until
+    } else {
+      switches.extend([from, until])
+    }
+  }
+
+  Seasons { switches }
+}
+
+fn position_in_cycle(instant: Instant) -> Int { instant.floor_mod(seconds_per_cycle) }
+
+fn Seasons.switches_by(self, position: Int) -> Int {
+  @switches.partition_point(switch => switch <= position)
+}
+
+pub fn Seasons.is_daylight(self, instant: Instant) -> Bool {
+  @switches_by(position_in_cycle(instant)) % 2 == 1
+}
+
+// Returns an instant through which the season at `from` lasts. That's its last instant, unless the
+// cycle ends first.
+pub fn Seasons.steady_through(self, from: Instant) -> Instant {
+  if @switches_by(0) == @switches_by(seconds_per_cycle - 1) { return Int.max_value() }
+  position = position_in_cycle(from)
+  next = min(@switches.get(@switches_by(position)) else seconds_per_cycle, seconds_per_cycle)
+  from.checked_add(next - position - 1) else Int.max_value()  // Time may end before the season.
+}
