@@ -1,8 +1,5 @@
 import zone as reference
-
-fn at(text: Str) -> Instant {
-  times.parse_instant(text) else panic("a bad instant in a test")
-}
+import ./samples { at }
 
 fn changes_in(year: Int, text: Str) -> List<Text> {
   rule = Rule.parse(text)

@@ -1,0 +1,66 @@
+// What a TZif file means: the time type that's in effect at each instant.
+import ./rule { Rule }
+import ./time_type { TimeType }
+import ./times { Instant }
+
+pub data Transition { at: Instant, to: TimeType }
+
+// `initial` applies before the first transition. The rule applies from the last transition on, or
+// always if there are none. With no rule, the last type stays in effect.
+pub data Zone { initial: TimeType, transitions: List<Transition>, rule: Rule? }
+  where is_in_order(transitions), rule_fits(transitions, rule)
+
+fn is_in_order(transitions: [Transition]) -> Bool {
+  every i in 1..transitions.size { transitions[i - 1].at < transitions[i].at }
+}
+
+fn rule_fits(transitions: [Transition], rule: Rule?) -> Bool {
+  closing = rule else return true
+  last = transitions.last() else return true
+  closing.type_at(last.at) == last.to
+}
+
+pub type Invalid = out_of_order(at: Instant, previous: Instant) | rule_mismatch
+
+pub Invalid is Shown {
+  fn text(self) -> Text {
+    match self {
+      :out_of_order(at, previous) =>
+        "transitions are out of order: {times.format_utc(at)} follows {times.format_utc(previous)}"
+      :rule_mismatch => "the closing rule disagrees with the last transition"
+    }
+  }
+}
+
+// Makes a zone from parts that came from outside.
+pub fn Zone.checked(
+  take initial: TimeType,
+  take transitions: List<Transition>,
+  take rule: Rule?,
+) -> Zone {
+  for i in 1..transitions.size {
+    if transitions[i].at <= transitions[i - 1].at {
+      fail Invalid.out_of_order(transitions[i].at, transitions[i - 1].at)
+    }
+  }
+
+  if not rule_fits(transitions, rule) { fail Invalid.rule_mismatch }
+  Zone { initial, transitions, rule }
+}
+
+// Counts the transitions up to and including this instant.
+pub fn Zone.count_through(self, instant: Instant) -> Int {
+  @transitions.partition_point(transition => transition.at <= instant)
+}
+
+pub fn Zone.type_at(self, instant: Instant) -> TimeType {
+  count = @count_through(instant)
+  if count == @transitions.size and @rule is some(rule) { return rule.type_at(instant) }
+  if count == 0 { @initial } else { @transitions[count - 1].to }
+}
+
+// Returns an instant through which the type at `from` stays in effect. It may stay longer.
+pub fn Zone.steady_through(self, from: Instant) -> Instant {
+  if @transitions.get(@count_through(from)) is some(next) { return next.at - 1 }
+  if @rule is some(rule) { rule.steady_through(from) } else { Int.max_value() }
+}
