@@ -1,0 +1,79 @@
+// A TZif file that has leap-second records counts those seconds in all of its times. The rest of
+// the program works in UTC, so times are converted as a file is read and written.
+import ./times { Instant }
+
+// From the file's time `occurrence` on, its times are `correction` seconds ahead of UTC's.
+pub data Leap { occurrence: Int, correction: i32 }
+
+pub type LeapSeconds { pub readonly records: List<Leap> }
+
+pub table Invalid | message: Str {
+  out_of_order    | "the leap seconds are out of order, or before 1970"
+  bad_step        | "a leap-second correction doesn't differ by one from the last"
+  no_such_second  | "a transition falls on a leap second, or the correction puts it out of range"
+}
+
+pub Invalid is Shown {
+  fn text(self) -> Text { @message }
+}
+
+pub fn LeapSeconds.empty() -> LeapSeconds { LeapSeconds { records: [] } }
+
+pub fn LeapSeconds.checked(take records: List<Leap>) -> LeapSeconds {
+  if records.any(leap => leap.occurrence < 0) { fail Invalid.out_of_order }
+  for i in 1..records.size {
+    if records[i].occurrence <= records[i - 1].occurrence { fail Invalid.out_of_order }
+    step = Int(records[i].correction) - records[i - 1].correction
+    is_expiry = step == 0 and i == records.size - 1
+    if step.abs() != 1 and not is_expiry { fail Invalid.bad_step }
+  }
+
+  LeapSeconds { records }
+}
+
+// Only version 4 allows a table that starts partway, or that ends with its expiry.
+pub fn LeapSeconds.needs_version_4(self) -> Bool {
+  count = @records.size
+  count > 0
+    and (@correction_after(0) != 0 or @correction_after(count) == @correction_after(count - 1))
+}
+
+// Returns the correction that applies once `count` records have taken effect.
+fn LeapSeconds.correction_after(self, count: Int) -> Int {
+  if count > 0 { return @records[count - 1].correction }
+  first = @records.first() else return 0
+  Int(first.correction) - Int(first.correction).sign()
+}
+
+pub fn LeapSeconds.to_utc(self, file_time: Int) -> Instant {
+  if @subtract_correction(file_time) is some(instant) and @add_correction(instant) == file_time {
+    return instant
+  }
+
+  fail Invalid.no_such_second
+}
+
+pub fn LeapSeconds.to_file_time(self, instant: Instant) -> Int {
+  if @add_correction(instant) is some(file_time) and @subtract_correction(file_time) == instant {
+    return file_time
+  }
+
+  fail Invalid.no_such_second
+}
+
+fn LeapSeconds.subtract_correction(self, file_time: Int) -> Instant? {
+  count = @records.partition_point(leap => leap.occurrence <= file_time)
+  file_time.checked_sub(@correction_after(count))
+}
+
+fn LeapSeconds.add_correction(self, instant: Instant) -> Int? {
+  var count = @records.partition_point(leap => i128(leap.occurrence) - leap.correction < instant)
+
+  // A leap that removes a second applies at once. One that adds a second applies after it.
+  if @records.get(count) is some(next)
+      and i128(next.occurrence) - @correction_after(count) <= instant {
+    count += 1
+  }
+
+  instant.checked_add(@correction_after(count))
+}
