@@ -34,7 +34,17 @@ const max_offset_hours = 24
 const max_change_hours = 167
 const default_change_time = 2 * seconds_per_hour
 
+pub data Malformed { column: Int, message: Text }
+
+pub Malformed is Shown {
+  fn text(self) -> Text { "column {@column} of the closing rule: {@message}" }
+}
+
 pub fn Rule.parse(text: Str) -> Rule {
+  read_rule(text) catch e { fail Malformed { column: e.column, message: e.message } }
+}
+
+fn read_rule(text: Str) -> Rule {
   var scanner = scan.new(text)
   standard_name = read_abbreviation(edit scanner)
   standard = TimeType(read_offset(edit scanner), standard_name)

@@ -74,6 +74,6 @@ test "a malformed rule is refused" {
     "EST5EDT,M13.2.0,J1", "EST5EDT,M3.6.0,J1", "EST5EDT,M3.2.7,J1", "EST5EDT,J0,J1",
     "EST5EDT,366,J1", "EST5EDT,J1/168,J2", "EST5EDT,J1,J2,J3",
   ] {
-    expect Rule.parse(text) fails scan.ParseError { .. }
+    expect Rule.parse(text) fails Malformed { .. }
   }
 }

@@ -8,6 +8,8 @@ pub fn at(text: Str) -> Instant {
   times.parse_instant(text) else panic("a bad instant in a test")
 }
 
+// America/New_York from release 2025b of the tz database, which is in the public domain.
+pub const new_york_bytes: [u8] = embed "../test/data/New_York"
 pub const us_rule = "EST5EDT,M3.2.0,M11.1.0"
 
 // Some of these differ only in their offset, their abbreviation or their flag.

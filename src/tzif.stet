@@ -1,0 +1,37 @@
+// The TZif format (RFC 9636). A file has a section with 32-bit times. From version 2 on, that's
+// followed by a section with 64-bit times, and then by the closing rule.
+part tzif_reader
+
+import cursor { Cursor }
+import ./leap_seconds { Leap, LeapSeconds }
+import ./rule { Rule }
+import ./time_type { TimeType }
+import ./times { Offset }
+import ./zone { Transition, Zone }
+
+const magic = "TZif"
+const reserved_bytes = 15
+
+table Width | bytes: Int {
+  narrow    | 4
+  wide      | 8
+}
+
+// All that a file says about time.
+pub data Contents { zone: Zone, leaps: LeapSeconds = LeapSeconds.empty() }
+
+// The counts in a section's header, in the order that they're stored.
+pub data Counts {
+  ut_flags: Int,
+  standard_flags: Int,
+  leaps: Int,
+  transitions: Int,
+  types: Int,
+  abbreviation_bytes: Int,
+}
+
+pub data Section { version: Int, size: Int, counts: Counts, contents: Contents }
+pub data File { narrow: Section, wide: Section? }
+
+// Returns what a current reader sees.
+pub fn File.contents(self) -> Contents { @wide?.contents else @narrow.contents }

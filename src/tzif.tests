@@ -1,0 +1,77 @@
+import ./samples { Kind, at, change, new_york_bytes, us_rule }
+
+// A version 1 file with two transitions, laid out by hand.
+fn version_1() -> List<u8> {
+  var bytes = concat(["TZif", [u8(0); 16]])
+  for count in [u32(2), 2, 0, 2, 2, 8] { bytes.put_be32(count) }
+  bytes.extend([0xFF, 0xFF, 0xFF, 0xFF, 0, 0, 0, 9])  // 44: the times -1 and 9
+  bytes.extend([1, 0])  // 52: their types
+  bytes.extend([0xFF, 0xFF, 0xB9, 0xB0, 0, 0])  // 54: EST
+  bytes.extend([0xFF, 0xFF, 0xC7, 0xC0, 1, 4])  // 60: EDT
+  bytes.extend("EST\0EDT\0")  // 66
+  bytes.extend([0, 1, 0, 1])  // 74: the standard/wall and UT/local indicators
+  bytes
+}
+
+fn patched(take bytes: List<u8>, position: Int, patch: [u8]) -> List<u8> {
+  bytes[position..position + patch.size].copy_from(patch)
+  bytes
+}
+
+test "a version 1 file has only a 32-bit section" {
+  file = decode(version_1())
+  expect file.wide is none
+  expect file.contents().zone == Zone {
+    initial: Kind.est.time_type(),
+    transitions: [change("@-1", :edt), change("@9", :est)],
+    rule: none,
+  }
+}
+
+test "both sections of a real file are read" {
+  file = decode(new_york_bytes)
+  zone = file.contents().zone
+  expect "{zone.initial}" == "-04:56:02 LMT"
+  expect zone.transitions.size == 236
+  expect zone.transitions[0] == change("1883-11-18T17:00Z", :est)
+  expect zone.rule?.text == us_rule
+  expect zone.type_at(at("2100-07-01T00:00Z")) == Kind.edt.time_type()
+  expect file.narrow.contents.zone.transitions[0].at == -(1 << 31)
+  expect file.narrow.contents.zone.transitions[1..] == zone.transitions[1..]
+}
+
+test "transitions that are out of order in either section make the file invalid" {
+  first_time = 44 + each(0, decode(new_york_bytes).narrow.size)
+  expect decode(patched(new_york_bytes, first_time, [0x7F])) fails zone.Invalid.out_of_order(_, _)
+}
+
+test "each kind of damage is named" {
+  expect decode(patched(version_1(), 0, "X")) fails Damage.not_tzif
+  expect decode(patched(version_1(), 4, "5")) fails Damage.unknown_version
+  expect decode(patched(new_york_bytes, 4, "3")) fails Damage.mixed_versions
+  expect decode(patched(version_1(), 32, [0xFF])) fails Damage.truncated
+  expect decode(version_1() + [0]) fails Damage.trailing_bytes
+  expect decode(concat(["TZif", [u8(0); 40]])) fails Damage.no_types
+  expect decode(patched(version_1(), 52, [2])) fails Damage.bad_type_index
+  expect decode(patched(version_1(), 54, [0x80, 0, 0, 0])) fails Damage.bad_type
+  expect decode(patched(version_1(), 58, [2])) fails Damage.bad_type
+  expect decode(patched(version_1(), 59, [8])) fails Damage.bad_abbreviation
+  expect decode(patched(version_1(), 73, "X")) fails Damage.bad_abbreviation
+  expect decode(patched(version_1(), 74, [2])) fails Damage.bad_flags
+  expect decode(patched(version_1(), 76, [1])) fails Damage.bad_flags
+  footer = new_york_bytes.size - us_rule.size - 2
+  expect decode(patched(new_york_bytes, footer, " ")) fails Damage.bad_footer
+  expect decode(patched(new_york_bytes, footer, "\nEST6")) fails zone.Invalid.rule_mismatch
+}
+
+test "a file that's cut short anywhere is refused" {
+  for size in 0..new_york_bytes.size {
+    expect decode(new_york_bytes[..size]) fails Damage.truncated
+  }
+}
+
+test "damage never causes a panic" (is_old: Bool, patches: List<(u16, u8)>) {
+  var bytes = if is_old { version_1() } else { copy new_york_bytes }
+  for (position, byte) in patches { bytes[Int(position) % bytes.size] = byte }
+  _ = decode(bytes) catch _ { return }
+}
