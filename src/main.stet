@@ -35,8 +35,8 @@ fn load(file: cli.File) -> tzif.File {
 
 fn inspect(name: cli.File, options: Inspect) -> u8 {
   file = load(name)
-  contents = if options.narrow { file.narrow.contents } else { file.contents() }
-  io.with_stdout(add => add(listing.summary(file) + listing.format(contents)))
+  list = listing.format(if options.narrow { file.narrow.contents } else { file.contents() })
+  io.with_stdout(add => add(listing.summary(file) + list))
   exit_success
 }
 

@@ -1,12 +1,12 @@
 // The TZif format (RFC 9636). A file has a section with 32-bit times. From version 2 on, that's
 // followed by a section with 64-bit times, and then by the closing rule.
-part tzif_reader
+part tzif_reader, tzif_writer
 
 import cursor { Cursor }
 import ./leap_seconds { Leap, LeapSeconds }
 import ./rule { Rule }
 import ./time_type { TimeType }
-import ./times { Offset }
+import ./times { Instant, Offset }
 import ./zone { Transition, Zone }
 
 const magic = "TZif"
@@ -34,4 +34,6 @@ pub data Section { version: Int, size: Int, counts: Counts, contents: Contents }
 pub data File { narrow: Section, wide: Section? }
 
 // Returns what a current reader sees.
-pub fn File.contents(self) -> Contents { @wide?.contents else @narrow.contents }
+pub fn File.contents(self) -> read Contents {
+  if @wide is some(wide) { wide.contents } else { @narrow.contents }
+}

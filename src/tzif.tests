@@ -1,4 +1,4 @@
-import ./samples { Kind, at, change, new_york_bytes, us_rule }
+import ./samples { Kind, Sample, at, change, new_york_bytes, probes, us_rule }
 
 // A version 1 file with two transitions, laid out by hand.
 fn version_1() -> List<u8> {
@@ -74,4 +74,51 @@ test "damage never causes a panic" (is_old: Bool, patches: List<(u16, u8)>) {
   var bytes = if is_old { version_1() } else { copy new_york_bytes }
   for (position, byte) in patches { bytes[Int(position) % bytes.size] = byte }
   _ = decode(bytes) catch _ { return }
+}
+
+fn leaps_of(corrections: [i32]) -> LeapSeconds {
+  LeapSeconds.checked(List.filled_by(corrections.size, i => Leap {
+    occurrence: 78_796_800 + i * 15_897_601,
+    correction: corrections[i],
+  }))
+}
+
+test "what's written reads back" (sample: Sample, layout: Layout, has_leaps: Bool) {
+  leaps = if has_leaps { leaps_of([1, 2]) } else { LeapSeconds.empty() }
+  contents = Contents { zone: sample.zone(), leaps }
+  expect decode(encode(contents, layout)).contents() == contents
+}
+
+test "a fat file's sections agree wherever 32 bits reach" (sample: Sample, era: u8) {
+  // The transitions may run across either end of the range.
+  zone = sample.zone([min_narrow_time - 86_400, 0, max_narrow_time - 86_400][era % 3])
+  narrow = decode(encode(Contents { zone }, :fat)).narrow.contents.zone
+  for instant in probes(zone) + probes(narrow) + [at("2037-07-01T00:00Z"), max_narrow_time] {
+    if min_narrow_time <= instant <= max_narrow_time {
+      expect narrow.type_at(instant) == zone.type_at(instant)
+    }
+  }
+}
+
+fn version_with(rule: Str, corrections: [i32]) -> Int {
+  zone = Zone { initial: Kind.est.time_type(), transitions: [], rule: Rule.parse(rule) }
+  decode(encode(Contents { zone, leaps: leaps_of(corrections) }, :slim)).narrow.version
+}
+
+expect version_with(us_rule, [1, 2]) == 2
+expect version_with("EST5EDT,M3.2.0/-1,M11.1.0", []) == 3
+expect version_with(us_rule, [1, 1]) == 4
+
+fn with_types(count: Int, abbreviation: fn(Int) -> Text) -> Contents {
+  transitions = List.filled_by(count, i => Transition { at: i, to: TimeType(i, abbreviation(i)) })
+  Contents { zone: Zone { initial: transitions[0].to, transitions, rule: none } }
+}
+
+test "the format's limits can be reached, but not passed" {
+  for full in [with_types(256, _ => "ABC"), with_types(64, i => i.zero_pad(3))] {
+    expect decode(encode(full, :fat)).contents() == full
+  }
+
+  expect encode(with_types(257, _ => "ABC"), :slim) fails TooLarge.types
+  expect encode(with_types(65, i => i.zero_pad(3)), :slim) fails TooLarge.abbreviations
 }

@@ -1,0 +1,117 @@
+part of tzif
+
+// A slim file has only a placeholder for its 32-bit section. A fat one also serves old readers.
+pub type Layout = slim | fat
+
+pub table TooLarge | message: Str {
+  types            | "TZif allows at most 256 different local time types"
+  abbreviations    | "the abbreviations are too long: TZif needs each to start within 256 bytes"
+  count            | "TZif allows at most 4,294,967,295 items of each kind"
+}
+
+pub TooLarge is Shown {
+  fn text(self) -> Text { @message }
+}
+
+pub fn encode(contents: Contents, layout: Layout) -> List<u8> {
+  version = version_for(contents)
+  narrow = match layout {
+    :slim => Contents { zone: Zone { initial: TimeType(0, ""), transitions: [], rule: none } }
+    :fat => narrowed(contents)
+  }
+
+  var out = List<u8>()
+  write_section(edit out, narrow, version, :narrow)
+  write_section(edit out, contents, version, :wide)
+  out.extend("\n{contents.zone.rule?.text else ""}\n")
+  out
+}
+
+// Returns the lowest version that has a 64-bit section and can hold these contents.
+fn version_for(contents: Contents) -> u8 {
+  if contents.leaps.needs_version_4() { return '4' }
+  if contents.zone.rule is some(rule) and rule.is_extended { '3' } else { '2' }
+}
+
+const min_narrow_time = -(1 << 31)
+const max_narrow_time = (1 << 31) - 1
+
+// Returns what 32-bit times can say of the contents. The rule's changes become transitions.
+fn narrowed(contents: Contents) -> Contents {
+  zone = contents.zone
+  leaps =
+    LeapSeconds.checked(contents.leaps.records.filter(leap => leap.occurrence <= max_narrow_time))
+  first = leaps.to_utc(min_narrow_time)
+  last = leaps.to_utc(max_narrow_time)
+
+  // Old readers guess at the time before the first transition, so leave none.
+  initial = zone.type_at(first)
+  var transitions: List<Transition> = [Transition { at: first, to: initial }]
+  var through = zone.steady_through(first)
+  while through < last {
+    transitions.push(Transition { at: through + 1, to: zone.type_at(through + 1) })
+    through = zone.steady_through(through + 1)
+  }
+
+  transitions.dedup_by(transition => transition.to)
+  Contents { zone: Zone { initial, transitions, rule: none }, leaps }
+}
+
+fn write_section(edit out: List<u8>, contents: Contents, version: u8, width: Width) {
+  zone = contents.zone
+  leaps = contents.leaps
+  var table = TypeTable {}, type_indexes = List<u8>()
+  _ = table.index_of(zone.initial)  // The initial type has to be number 0.
+  for transition in zone.transitions { type_indexes.push(table.index_of(transition.to)) }
+
+  out.extend(magic)
+  out.push(version)
+  out.grow_by(reserved_bytes, 0)
+
+  // The two zeros leave out the UT/local and standard/wall indicators.
+  for count in [0, 0, leaps.records.size, type_indexes.size, table.indexes.size, table.names.size] {
+    out.put_be32(u32.of(count) else fail TooLarge.count)
+  }
+
+  for transition in zone.transitions {
+    write_time(edit out, leaps.to_file_time(transition.at), width)
+  }
+
+  out.extend(type_indexes)
+  out.extend(table.records)
+  out.extend(table.names)
+  for leap in leaps.records {
+    write_time(edit out, leap.occurrence, width)
+    out.put_be32(u32.wrap(leap.correction))
+  }
+}
+
+fn write_time(edit out: List<u8>, time: Int, width: Width) {
+  match width {
+    :narrow => out.put_be32(u32.wrap(i32(time)))
+    :wide => out.put_be64(u64.wrap(time))
+  }
+}
+
+// The types that a section uses and their abbreviations, as they're stored.
+type TypeTable { indexes: Map<TimeType, u8> = Map(), records: List<u8> = [], names: List<u8> = [] }
+
+// Adds the type if it's new.
+fn TypeTable.index_of(edit self, time_type: TimeType) -> u8 {
+  if @indexes.get(time_type) is some(known) { return known }
+  index = u8.of(@indexes.size) else fail TooLarge.types
+  name_start = @start_of(time_type.abbreviation.value)
+  @indexes[time_type] = index
+  @records.put_be32(u32.wrap(time_type.offset))
+  @records.push(if time_type.is_dst { 1 } else { 0 })
+  @records.push(name_start)
+  index
+}
+
+// Adds the abbreviation, unless it's there already, perhaps as the end of a longer one.
+fn TypeTable.start_of(edit self, abbreviation: [u8]) -> u8 {
+  name = concat([abbreviation, [0]])
+  start = @names.find_bytes(name) else @names.size
+  if start == @names.size { @names.extend(name) }
+  u8.of(start) else fail TooLarge.abbreviations
+}
