@@ -3,17 +3,25 @@ import cli
 import io
 import system
 import ./listing
-import ./tzif
+import ./tzif { Contents }
+import ./zone { earliest_portable_instant }
 
 // Builds, inspects, trims and compares TZif time zone files, and converts times with them.
 type Command =
-  | inspect(file: cli.File, Inspect)  // list a file's transitions and closing rule
+  | build(list: cli.FileOrDash, Build)  // make a file from a list, in the form that inspect prints
+  | inspect(file: cli.File, Inspect)    // list a file's transitions and closing rule
+
+data Build {
+  out: cli.File,  // the file to write
+  fat: Bool,      // fill in the 32-bit section too, for old readers
+}
 
 data Inspect {
   narrow: Bool,  // list the 32-bit section, which is all that an old reader sees
 }
 
 Command is cli.Cli
+Build is cli.Cli { out as "-o --out" }
 Inspect is cli.Cli { narrow as "--32-bit" }
 
 const exit_success: u8 = 0
@@ -33,6 +41,23 @@ fn load(file: cli.File) -> tzif.File {
   }
 }
 
+fn save(contents: Contents, out: cli.File, is_fat: Bool, source: Path?) {
+  if source is some(path) and io.is_same_file(path, out.path()) {
+    fail FileError { name: out.text(), problem: "the output would replace the input" }
+  }
+
+  bytes = tzif.encode(contents, if is_fat { :fat } else { :slim })
+  io.save_or_print(out.path(), add => add(bytes))
+}
+
+fn build(list: cli.FileOrDash, options: Build) -> u8 {
+  text = io.reader_or_stdin(list.path()).read_all().utf8_lossy()
+  listed = listing.parse(text) catch e { fail FileError { name: list.text(), problem: "{e}" } }
+  zone = listed.zone.anchored(earliest_portable_instant)
+  save(Contents { zone, leaps: listed.leaps }, options.out, options.fat, list.path())
+  exit_success
+}
+
 fn inspect(name: cli.File, options: Inspect) -> u8 {
   file = load(name)
   list = listing.format(if options.narrow { file.narrow.contents } else { file.contents() })
@@ -42,6 +67,7 @@ fn inspect(name: cli.File, options: Inspect) -> u8 {
 
 fn run(command: Command) -> u8 {
   match command {
+    :build(list, options) => build(list, options)
     :inspect(file, options) => inspect(file, options)
   }
 }

@@ -1,5 +1,7 @@
 // These tests run the real main on a simulated machine.
-import server/scenarios { CommandResult, run_command, write_file }
+import server/scenarios {
+  CommandResult, check_all_or_nothing, check_concurrent, read_file, run_command, write_file,
+}
 import ./samples { new_york_bytes }
 
 fn with_tool(scene: fn()) {
@@ -37,5 +39,65 @@ test "a missing or invalid file is reported" with scenarios {
     write_file("text", "hello")
     expect run_command("inspect x") == trouble("\"x\": no such file or folder")
     expect run_command("inspect text") == trouble("\"text\": invalid file: expected a TZif header")
+  })
+}
+
+const small_list = """
+  initial -05:00 EST
+  2020-03-08T07:00:00Z -04:00 EDT dst
+  2020-11-01T06:00:00Z -05:00 EST
+  rule EST5EDT,M3.2.0,M11.1.0
+  """
+
+// Returns what inspect prints, without its comments.
+fn listed(arguments: Str) -> Text {
+  run_command("inspect {arguments}").stdout
+    .lines()
+    .filter(line => not line.starts_with("#"))
+    .join("\n")
+}
+
+test "build writes what the list says" with scenarios {
+  with_tool(() => {
+    write_file("list", small_list)
+    expect run_command("build list -o slim") == CommandResult {}
+    expect listed("slim") == small_list
+    expect listed("slim --32-bit") == "initial +00:00 \"\""
+    expect run_command("build - -o fat --fat", input: small_list) == CommandResult {}
+    expect listed("fat") == small_list
+    expect listed("fat --32-bit").ends_with("2037-11-01T06:00:00Z -05:00 EST")
+  })
+}
+
+test "a build that fails changes no file" with scenarios {
+  with_tool(() => {
+    write_file("list", small_list)
+    expect run_command("build list -o ./list")
+      == trouble("\"./list\": the output would replace the input")
+    expect run_command("build - -o list", input: "initial +00:00 A\n@9 +01:00 B\n@8 +00:00 A")
+      == trouble(
+        "\"-\": transitions are out of order: 1970-01-01T00:00:08Z follows 1970-01-01T00:00:09Z"
+      )
+    expect read_file("list") == small_list
+  })
+}
+
+test "whatever fails, the output is the old file or the new one" with scenarios {
+  with_tool(() => check_all_or_nothing("build - -o ny", input: small_list))
+}
+
+table Concurrent | arguments: Str {
+  inspect        | "inspect ny"
+  build          | "build list -o ny"
+  build_fat      | "build list -o ny --fat"
+}
+
+test "two commands at once act as if one ran after the other" (
+  first: Concurrent,
+  second: Concurrent,
+) with scenarios {
+  with_tool(() => {
+    write_file("list", small_list)
+    check_concurrent(first.arguments, second.arguments)
   })
 }

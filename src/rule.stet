@@ -15,6 +15,8 @@ pub type Rule {
 
 type Daylight { time_type: TimeType, seasons: Seasons }
 
+pub fn Rule.has_daylight(self) -> Bool { @daylight is not none }
+
 pub fn Rule.type_at(self, instant: Instant) -> TimeType {
   if @daylight is some(daylight) and daylight.seasons.is_daylight(instant) {
     daylight.time_type

@@ -64,3 +64,24 @@ pub fn Zone.steady_through(self, from: Instant) -> Instant {
   if @transitions.get(@count_through(from)) is some(next) { return next.at - 1 }
   if @rule is some(rule) { rule.steady_through(from) } else { Int.max_value() }
 }
+
+// RFC 9636 advises against any earlier transition.
+pub const earliest_portable_instant = -(1 << 59)
+
+// Some readers depart from the standard: glibc and Python skip an initial type that's
+// daylight-saving time, and glibc ignores the rule of a file that has no transitions.
+fn Zone.is_often_misread(self) -> Bool {
+  if @transitions.is_empty() {
+    @rule is some(rule) and (rule.has_daylight() or rule.type_at(0) != @initial)
+  } else {
+    @initial.is_dst
+  }
+}
+
+// Begins a zone that's often misread with a transition to the type that it has anyway, so that all
+// readers agree from that instant on. Before it, the initial type applies.
+pub fn Zone.anchored(take self, at: Instant) -> Zone {
+  if not @is_often_misread() or @count_through(at) > 0 { return self }
+  anchor = Transition { at, to: @type_at(at) }
+  Zone { initial: @initial, transitions: [anchor] + @transitions, rule: @rule }
+}

@@ -39,3 +39,11 @@ test "lookups agree with a plain search" (sample: Sample) {
     expect zone.type_at(instant) == plain_type_at(zone, zone.steady_through(instant))
   }
 }
+
+test "an anchor changes no lookup from its instant on" (sample: Sample) {
+  zone = sample.zone()
+  anchored = zone.anchored(0)
+  for instant in probes(anchored) {
+    if instant >= 0 { expect anchored.type_at(instant) == zone.type_at(instant) }
+  }
+}
