@@ -2,7 +2,9 @@
 import cli
 import io
 import system
+import ./convert
 import ./listing
+import ./times
 import ./tzif { Contents }
 import ./zone { earliest_portable_instant }
 
@@ -10,6 +12,10 @@ import ./zone { earliest_portable_instant }
 type Command =
   | build(list: cli.FileOrDash, Build)  // make a file from a list, in the form that inspect prints
   | inspect(file: cli.File, Inspect)    // list a file's transitions and closing rule
+  // convert an instant, such as 2024-03-10T07:00:00Z or @1710054000
+  | to_local(file: cli.File, instant: Text)
+  // find the instants of a local time, such as 2024-11-03T01:30:00
+  | to_utc(file: cli.File, time: Text)
 
 data Build {
   out: cli.File,  // the file to write
@@ -25,6 +31,7 @@ Build is cli.Cli { out as "-o --out" }
 Inspect is cli.Cli { narrow as "--32-bit" }
 
 const exit_success: u8 = 0
+const exit_no_match: u8 = 1
 const exit_trouble: u8 = 2
 
 // What's wrong with a file's contents.
@@ -32,6 +39,15 @@ type FileError { name: Text, problem: Text }
 
 FileError is Shown {
   fn text(self) -> Text { "\"{@name}\": {@problem}" }
+}
+
+table BadArgument | message: Str {
+  instant         | "expected an instant such as 2024-03-10T07:00:00Z, 2024-03-10T02:00-05:00 or @1710054000"
+  local_time      | "expected a local time with no offset, such as 2024-11-03T01:30:00"
+}
+
+BadArgument is Shown {
+  fn text(self) -> Text { @message }
 }
 
 fn load(file: cli.File) -> tzif.File {
@@ -65,16 +81,40 @@ fn inspect(name: cli.File, options: Inspect) -> u8 {
   exit_success
 }
 
+fn to_local(file: cli.File, text: Str) -> u8 {
+  instant = times.parse_instant(text) else fail BadArgument.instant
+  time_type = load(file).contents().zone.type_at(instant)
+  Console.print("{times.format_local(instant, time_type.offset)}{time_type}")
+  exit_success
+}
+
+fn to_utc(name: cli.File, text: Str) -> u8 {
+  local = times.parse_local(text) else fail BadArgument.local_time
+  file = load(name)
+  zone = file.contents().zone
+  instants = convert.instants_showing(zone, local)
+  if instants.is_empty() { return report(exit_no_match, "the clocks skip {text}") }
+  for instant in instants {
+    Console.print("{times.format_utc(instant)} {zone.type_at(instant)}")
+  }
+
+  exit_success
+}
+
+fn report(exit_code: u8, message: Str) -> u8 {
+  io.report(exit_code, "tztrim: {system.unquoted_line(message)}")
+}
+
 fn run(command: Command) -> u8 {
   match command {
     :build(list, options) => build(list, options)
     :inspect(file, options) => inspect(file, options)
+    :to_local(file, instant) => to_local(file, instant)
+    :to_utc(file, time) => to_utc(file, time)
   }
 }
 
 fn main() -> u8 {
   command = cli.read<Command>("tztrim") catch e { return cli.report(e) }
-  run(command) catch e {
-    io.report(exit_trouble, "tztrim: {system.unquoted_line("{e}")}")
-  }
+  run(command) catch e { report(exit_trouble, "{e}") }
 }

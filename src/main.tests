@@ -101,3 +101,18 @@ test "two commands at once act as if one ran after the other" (
     check_concurrent(first.arguments, second.arguments)
   })
 }
+
+test "times convert in both directions" with scenarios {
+  with_tool(() => {
+    expect run_command("to-local ny 2024-03-10T07:00:00Z")
+      == CommandResult { stdout: "2024-03-10T03:00:00-04:00 EDT dst\n" }
+    expect run_command("to-utc ny 2024-11-03T01:30") == CommandResult {
+      stdout: "2024-11-03T05:30:00Z -04:00 EDT dst\n2024-11-03T06:30:00Z -05:00 EST\n",
+    }
+
+    expect run_command("to-utc ny 2024-03-10T02:30")
+      == CommandResult { exit_code: 1, stderr: "tztrim: the clocks skip 2024-03-10T02:30\n" }
+    expect run_command("to-local ny 2024-03-10T07:00") == trouble(BadArgument.instant.message)
+    expect run_command("to-utc ny 2024-03-10T07:00Z") == trouble(BadArgument.local_time.message)
+  })
+}

@@ -3,7 +3,7 @@ import scan { Scanner }
 import ./calendar { seconds_per_day, seconds_per_hour }
 import ./seasons { Change, Day, Seasons }
 import ./time_type { TimeType }
-import ./times { Instant }
+import ./times { Instant, Offset }
 
 pub type Rule {
   pub readonly text: Text,
@@ -16,6 +16,14 @@ pub type Rule {
 type Daylight { time_type: TimeType, seasons: Seasons }
 
 pub fn Rule.has_daylight(self) -> Bool { @daylight is not none }
+
+pub fn Rule.offsets(self) -> List<Offset> {
+  if @daylight is some(daylight) {
+    [@standard.offset, daylight.time_type.offset]
+  } else {
+    [@standard.offset]
+  }
+}
 
 pub fn Rule.type_at(self, instant: Instant) -> TimeType {
   if @daylight is some(daylight) and daylight.seasons.is_daylight(instant) {

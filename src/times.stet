@@ -16,13 +16,10 @@ pub fn format_offset(offset: Offset) -> Text {
   "{sign}{format_clock(offset.abs()).trim_suffix(":00")}"
 }
 
-pub fn format_utc(instant: Instant) -> Text { "{format_date_time(instant, 0)}Z" }
+pub fn format_utc(instant: Instant) -> Text { "{format_local(instant, 0)}Z" }
 
+// Writes the date and time that a clock at this offset shows.
 pub fn format_local(instant: Instant, offset: Offset) -> Text {
-  format_date_time(instant, offset) + format_offset(offset)
-}
-
-fn format_date_time(instant: Instant, offset: Offset) -> Text {
   // The days are split off first, because instant + offset may not fit in 64 bits.
   seconds = instant.floor_mod(seconds_per_day) + offset
   days = instant.floor_div(seconds_per_day) + seconds.floor_div(seconds_per_day)

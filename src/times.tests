@@ -1,7 +1,7 @@
 expect format_utc(0) == "1970-01-01T00:00:00Z"
 expect format_utc(-62_167_219_201) == "-0001-12-31T23:59:59Z"
-expect format_local(0, -17_762) == "1969-12-31T19:03:58-04:56:02"
-expect format_local(Int.max_value(), 3600) == "292277026596-12-04T16:30:07+01:00"
+expect format_local(0, -17_762) == "1969-12-31T19:03:58"
+expect format_local(Int.max_value(), 3600) == "292277026596-12-04T16:30:07"
 expect parse_local("1970-01-02T00:01") == 86_460
 expect parse_local("1970-01-02T00:01Z") is none
 expect parse_offset("-00:30") == -1800
@@ -25,11 +25,12 @@ test "an instant that's incomplete or doesn't exist is refused" {
 
 test "the first and last instants read back" {
   instant = each(Int.min_value(), -9_223_372_035_953_043_688, Int.max_value())
-  expect parse_instant(format_local(instant, each(-904_009_113, 0, 904_009_113))) == instant
+  offset = each(-904_009_113, 0, 904_009_113)
+  expect parse_instant(format_local(instant, offset) + format_offset(offset)) == instant
 }
 
 test "what's written reads back" (instant: Instant, offset: Offset) {
   expect parse_offset(format_offset(offset)) == offset
   expect parse_instant(format_utc(instant)) == instant
-  expect parse_instant(format_local(instant, offset)) == instant
+  expect parse_instant(format_local(instant, offset) + format_offset(offset)) == instant
 }

@@ -1,7 +1,7 @@
 // What a TZif file means: the time type that's in effect at each instant.
 import ./rule { Rule }
 import ./time_type { TimeType }
-import ./times { Instant }
+import ./times { Instant, Offset }
 
 pub data Transition { at: Instant, to: TimeType }
 
@@ -63,6 +63,14 @@ pub fn Zone.type_at(self, instant: Instant) -> TimeType {
 pub fn Zone.steady_through(self, from: Instant) -> Instant {
   if @transitions.get(@count_through(from)) is some(next) { return next.at - 1 }
   if @rule is some(rule) { rule.steady_through(from) } else { Int.max_value() }
+}
+
+// Lists every offset that the zone mentions, with repeats.
+pub fn Zone.offsets(self) -> List<Offset> {
+  var offsets = @transitions.map(transition => transition.to.offset)
+  offsets.push(@initial.offset)
+  if @rule is some(rule) { offsets.extend(rule.offsets()) }
+  offsets
 }
 
 // RFC 9636 advises against any earlier transition.
