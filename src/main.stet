@@ -2,8 +2,10 @@
 import cli
 import io
 import system
+import ./compare
 import ./convert
 import ./listing
+import ./span { Span, WholeYear }
 import ./times
 import ./tzif { Contents }
 import ./zone { earliest_portable_instant }
@@ -16,6 +18,7 @@ type Command =
   | to_local(file: cli.File, instant: Text)
   // find the instants of a local time, such as 2024-11-03T01:30:00
   | to_utc(file: cli.File, time: Text)
+  | compare(left: cli.File, right: cli.File, Compare)  // list the instants where two files disagree
 
 data Build {
   out: cli.File,  // the file to write
@@ -26,9 +29,18 @@ data Inspect {
   narrow: Bool,  // list the 32-bit section, which is all that an old reader sees
 }
 
+data Compare {
+  from: WholeYear?,    // the first year to compare
+  to: WholeYear?,      // the last year to compare
+  limit: Limit = 100,  // list at most this many differences
+} where span.is_in_order(from, to), "--from is after --to"
+
+type Limit = Size where it >= 1
+
 Command is cli.Cli
 Build is cli.Cli { out as "-o --out" }
 Inspect is cli.Cli { narrow as "--32-bit" }
+Compare is cli.Cli { from as "--from YEAR", to as "--to YEAR" }
 
 const exit_success: u8 = 0
 const exit_no_match: u8 = 1
@@ -101,6 +113,18 @@ fn to_utc(name: cli.File, text: Str) -> u8 {
   exit_success
 }
 
+fn compare_files(left: cli.File, right: cli.File, options: Compare) -> u8 {
+  years = Span.of_years(options.from, options.to)
+  comparison =
+    compare.compare(load(left).contents().zone, load(right).contents().zone, years, options.limit)
+  for difference in comparison.differences { Console.print("{difference}") }
+  if comparison.more_from is some(instant) {
+    Console.print("and more from {times.format_utc(instant)} on: use --from or --limit to see them")
+  }
+
+  if comparison.differences.is_empty() { exit_success } else { exit_no_match }
+}
+
 fn report(exit_code: u8, message: Str) -> u8 {
   io.report(exit_code, "tztrim: {system.unquoted_line(message)}")
 }
@@ -111,6 +135,7 @@ fn run(command: Command) -> u8 {
     :inspect(file, options) => inspect(file, options)
     :to_local(file, instant) => to_local(file, instant)
     :to_utc(file, time) => to_utc(file, time)
+    :compare(left, right, options) => compare_files(left, right, options)
   }
 }
 

@@ -116,3 +116,21 @@ test "times convert in both directions" with scenarios {
     expect run_command("to-utc ny 2024-03-10T07:00Z") == trouble(BadArgument.local_time.message)
   })
 }
+
+test "compare lists where two files disagree" with scenarios {
+  with_tool(() => {
+    expect run_command("build - -o small", input: small_list) == CommandResult {}
+    summer = "2019-03-10T07:00:00Z to 2019-11-03T05:59:59Z: -04:00 EDT dst | -05:00 EST\n"
+    expect run_command("compare ny small --from 2019")
+      == CommandResult { exit_code: 1, stdout: summer }
+    expect run_command("compare ny small --from 2020") == CommandResult {}
+    expect run_command("compare ny small --from 1884 --to 1917") == CommandResult {}
+    expect run_command("compare ny small --limit 1").stdout.lines() == [
+      "beginning to 1883-11-18T16:59:59Z: -04:56:02 LMT | -05:00 EST",
+      "and more from 1918-03-31T07:00:00Z on: use --from or --limit to see them",
+    ]
+    expect run_command("compare ny small --from 2021 --to 2020").stderr
+      .contains("--from is after --to")
+    expect run_command("compare ny small --limit 0").exit_code == 2
+  })
+}

@@ -65,6 +65,9 @@ pub fn Zone.steady_through(self, from: Instant) -> Instant {
   if @rule is some(rule) { rule.steady_through(from) } else { Int.max_value() }
 }
 
+// Returns the instant from which only the rule, or else the last type, applies.
+pub fn Zone.settles_at(self) -> Instant { @transitions.last()?.at else Int.min_value() }
+
 // Lists every offset that the zone mentions, with repeats.
 pub fn Zone.offsets(self) -> List<Offset> {
   var offsets = @transitions.map(transition => transition.to.offset)

@@ -1,0 +1,39 @@
+import ./calendar { Date, seconds_per_day }
+import ./times { Instant }
+
+// A stretch of time that includes both of its ends, so that it can reach the last 64-bit instant.
+pub data Span { first: Instant, last: Instant } where first <= last
+
+// A year whose times fit in 64 bits, at any offset.
+pub type WholeYear = Int where -292_000_000_000 <= it <= 292_000_000_000
+
+// Returns these years in UTC, including both. A missing year leaves that end open.
+pub fn Span.of_years(from: WholeYear?, to: WholeYear?) -> Span {
+  require is_in_order(from, to)
+
+  Span {
+    first: if from is some(year) { start_of(year) } else { Int.min_value() },
+    last: if to is some(year) { start_of(year + 1) - 1 } else { Int.max_value() },
+  }
+}
+
+pub fn is_in_order(from: WholeYear?, to: WholeYear?) -> Bool {
+  not (from is some(first) and to is some(last) and first > last)
+}
+
+fn start_of(year: Int) -> Instant {
+  Date { year, month: 1, day: 1 }.day_number() * seconds_per_day
+}
+
+pub fn Span.has(self, instant: Instant) -> Bool { @first <= instant <= @last }
+
+pub Span is Shown {
+  fn text(self) -> Text {
+    first = if @first == Int.min_value() { "beginning" } else { times.format_utc(@first) }
+    last = if @last == Int.max_value() { "forever" } else { times.format_utc(@last) }
+    "{first} to {last}"
+  }
+}
+
+expect "{Span.of_years(2020, 2020)}" == "2020-01-01T00:00:00Z to 2020-12-31T23:59:59Z"
+expect "{Span.of_years(none, none)}" == "beginning to forever"
