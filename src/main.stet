@@ -7,6 +7,7 @@ import ./convert
 import ./listing
 import ./span { Span, WholeYear }
 import ./times
+import ./trim
 import ./tzif { Contents }
 import ./zone { earliest_portable_instant }
 
@@ -14,6 +15,7 @@ import ./zone { earliest_portable_instant }
 type Command =
   | build(list: cli.FileOrDash, Build)  // make a file from a list, in the form that inspect prints
   | inspect(file: cli.File, Inspect)    // list a file's transitions and closing rule
+  | trim(file: cli.File, Trim)          // keep a span of years, in few transitions
   // convert an instant, such as 2024-03-10T07:00:00Z or @1710054000
   | to_local(file: cli.File, instant: Text)
   // find the instants of a local time, such as 2024-11-03T01:30:00
@@ -29,6 +31,13 @@ data Inspect {
   narrow: Bool,  // list the 32-bit section, which is all that an old reader sees
 }
 
+data Trim {
+  from: WholeYear?,  // the first year to keep
+  to: WholeYear?,    // the last year to keep
+  out: cli.File,     // the file to write
+  fat: Bool,         // fill in the 32-bit section too, for old readers
+} where span.is_in_order(from, to), "--from is after --to"
+
 data Compare {
   from: WholeYear?,    // the first year to compare
   to: WholeYear?,      // the last year to compare
@@ -40,6 +49,7 @@ type Limit = Size where it >= 1
 Command is cli.Cli
 Build is cli.Cli { out as "-o --out" }
 Inspect is cli.Cli { narrow as "--32-bit" }
+Trim is cli.Cli { from as "--from YEAR", to as "--to YEAR", out as "-o --out" }
 Compare is cli.Cli { from as "--from YEAR", to as "--to YEAR" }
 
 const exit_success: u8 = 0
@@ -93,6 +103,14 @@ fn inspect(name: cli.File, options: Inspect) -> u8 {
   exit_success
 }
 
+fn trim_file(name: cli.File, options: Trim) -> u8 {
+  file = load(name)
+  original = file.contents()
+  zone = trim.trim(original.zone, Span.of_years(options.from, options.to))
+  save(Contents { zone, leaps: original.leaps }, options.out, options.fat, name.path())
+  exit_success
+}
+
 fn to_local(file: cli.File, text: Str) -> u8 {
   instant = times.parse_instant(text) else fail BadArgument.instant
   time_type = load(file).contents().zone.type_at(instant)
@@ -133,6 +151,7 @@ fn run(command: Command) -> u8 {
   match command {
     :build(list, options) => build(list, options)
     :inspect(file, options) => inspect(file, options)
+    :trim(file, options) => trim_file(file, options)
     :to_local(file, instant) => to_local(file, instant)
     :to_utc(file, time) => to_utc(file, time)
     :compare(left, right, options) => compare_files(left, right, options)

@@ -1,6 +1,7 @@
 // These tests run the real main on a simulated machine.
 import server/scenarios {
-  CommandResult, check_all_or_nothing, check_concurrent, read_file, run_command, write_file,
+  CommandResult, check_all_or_nothing, check_concurrent, read_file, read_file_bytes, run_command,
+  write_file,
 }
 import ./samples { new_york_bytes }
 
@@ -88,6 +89,7 @@ test "whatever fails, the output is the old file or the new one" with scenarios 
 
 table Concurrent | arguments: Str {
   inspect        | "inspect ny"
+  trim           | "trim ny --from 2019 -o small"
   build          | "build list -o ny"
   build_fat      | "build list -o ny --fat"
 }
@@ -132,5 +134,18 @@ test "compare lists where two files disagree" with scenarios {
     expect run_command("compare ny small --from 2021 --to 2020").stderr
       .contains("--from is after --to")
     expect run_command("compare ny small --limit 0").exit_code == 2
+  })
+}
+
+test "trim writes a small file that agrees within its span" with scenarios {
+  with_tool(() => {
+    expect run_command("trim ny --from 2020 --to 2040 -o small") == CommandResult {}
+    expect read_file_bytes("small")?.size == 138
+    expect run_command("compare ny small --from 2020 --to 2040") == CommandResult {}
+    expect run_command("compare ny small").exit_code == 1
+    expect run_command("trim ny -o whole") == CommandResult {}
+    expect run_command("compare ny whole") == CommandResult {}
+    expect run_command("trim ny -o ny") == trouble("\"ny\": the output would replace the input")
+    expect run_command("trim ny --from 2 --to 1 -o x").stderr.contains("--from is after --to")
   })
 }

@@ -1,0 +1,58 @@
+// Makes a smaller zone that gives the same answers within a span.
+import ./compare { first_disagreement }
+import ./span { Span }
+import ./zone { Transition, Zone }
+
+// Keeps these years both as UTC counts them and as the zone's own clocks do.
+pub fn trim(zone: Zone, years: Span) -> Zone {
+  span = with_local_times(years, zone)
+  kept = cut(zone, span)
+  if span.first == Int.min_value() { kept } else { kept.anchored(span.first) }
+}
+
+// Widens the span to take in each instant at which the zone's clocks could show a time inside it.
+// An open end stays open.
+fn with_local_times(span: Span, zone: Zone) -> Span {
+  var east = 0, west = 0
+  for offset in zone.offsets() {
+    east = max(east, offset)
+    west = max(west, -offset)
+  }
+
+  Span { first: span.first.saturating_sub(east), last: span.last.saturating_add(west) }
+}
+
+fn cut(zone: Zone, span: Span) -> Zone {
+  initial = zone.type_at(span.first)
+  start = zone.count_through(span.first)
+  end = zone.count_through(span.last)
+  reaches_last_transition = end == zone.transitions.size
+  if handover(zone, span) is some(count) and (count < end or reaches_last_transition) {
+    return Zone { initial, transitions: zone.transitions[start..count], rule: zone.rule }
+  }
+
+  // With no rule, RFC 9636 leaves the time after the last transition unspecified. So a transition
+  // that changes nothing marks how far the file is good for.
+  var transitions = copy zone.transitions[start..end]
+  if start < end and not reaches_last_transition {
+    transitions.push(Transition { at: span.last + 1, to: zone.type_at(span.last) })
+  }
+
+  Zone { initial, transitions, rule: none }
+}
+
+// Returns the fewest of the zone's transitions after which its rule predicts the rest of the span,
+// or none if the rule can't take over.
+fn handover(zone: Zone, span: Span) -> Int? {
+  rule_alone = Zone { initial: zone.initial, transitions: [], rule: try zone.rule }
+  start = zone.count_through(span.first)
+  var fewest: Int? = none, last = span.last
+  for count in reverse start..zone.count_through(span.last) + 1 {
+    first = if count == start { span.first } else { zone.transitions[count - 1].at }
+    if first_disagreement(zone, rule_alone, Span { first, last }) is not none { break }
+    fewest = count
+    last = first
+  }
+
+  fewest
+}

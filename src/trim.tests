@@ -1,0 +1,87 @@
+import ./convert { instants_showing }
+import ./listing
+import ./samples { Sample, new_york_bytes, probes }
+import ./span { WholeYear }
+import ./tzif { Contents, Layout }
+
+fn trimmed(zone: Zone, from: WholeYear?, to: WholeYear?) -> Text {
+  listing.format(Contents { zone: trim(zone, Span.of_years(from, to)) }).trim_end()
+}
+
+fn new_york() -> Zone { tzif.decode(new_york_bytes).contents().zone }
+
+test "the transitions that the rule predicts are dropped" {
+  expect trimmed(new_york(), 2006, each(none, 2007, 2030, 2100)) == """
+    initial -05:00 EST
+    2006-04-02T07:00:00Z -04:00 EDT dst
+    2006-10-29T06:00:00Z -05:00 EST
+    2007-03-11T07:00:00Z -04:00 EDT dst
+    rule EST5EDT,M3.2.0,M11.1.0
+    """
+}
+
+test "a span that the rule covers keeps only an anchor" {
+  year = each(2020, 2050, 292_000_000_000)
+  expect trimmed(new_york(), year, year) == """
+    initial -05:00 EST
+    {year}-01-01T00:00:00Z -05:00 EST
+    rule EST5EDT,M3.2.0,M11.1.0
+    """
+}
+
+test "a span before the rule loses it, and ends when the local year does" {
+  expect trimmed(new_york(), 1945, 1945) == """
+    initial -04:00 EWT dst
+    1945-01-01T00:00:00Z -04:00 EWT dst
+    1945-08-14T23:00:00Z -04:00 EPT dst
+    1945-09-30T06:00:00Z -05:00 EST
+    1946-01-01T05:00:00Z -05:00 EST
+    """
+}
+
+expect trimmed(new_york(), 1890, 1900) == "initial -05:00 EST"
+expect trimmed(new_york(), none, 1800) == "initial -04:56:02 LMT"
+
+test "a summer without daylight saving stops the dropping, unless it's after the span" {
+  var zone = new_york()
+  zone.transitions =
+    zone.transitions.filter(transition => not Span.of_years(2030, 2030).has(transition.at))
+  expect trimmed(zone, 2020, 2035)
+    .contains("2029-11-04T06:00:00Z -05:00 EST\n2031-03-09T07:00:00Z -04:00 EDT dst\nrule")
+  expect trimmed(zone, 2020, 2029) == trimmed(new_york(), 2020, 2029)
+}
+
+type NearbyYear = Int where 1998 <= it <= 2006
+
+test "a trimmed file gives the same answers within its span" (
+  sample: Sample,
+  from: NearbyYear?,
+  to: NearbyYear?,
+  layout: Layout,
+) {
+  zone = sample.zone()
+  years = if span.is_in_order(from, to) { Span.of_years(from, to) } else { Span.of_years(to, from) }
+  bytes = tzif.encode(Contents { zone: trim(zone, years) }, layout)
+  kept = tzif.decode(bytes).contents().zone
+  for time in (probes(zone) + probes(kept) + [years.first, years.last]).filter(
+    time => years.has(time)
+  ) {
+    expect kept.type_at(time) == zone.type_at(time)
+    expect instants_showing(kept, time) == instants_showing(zone, time)
+  }
+}
+
+test "the rule couldn't stand in for the last transition that's kept" (
+  sample: Sample,
+  to: NearbyYear?,
+) {
+  zone = sample.zone()
+  years = Span.of_years(1998, to)
+  var transitions = cut(zone, years).transitions.filter(transition => years.has(transition.at))
+  if zone.rule is none or transitions.pop() is none { return }
+  shorter = Zone.checked(zone.type_at(years.first), transitions, zone.rule) catch :rule_mismatch {
+    return
+  }
+
+  expect first_disagreement(zone, shorter, years) is not none
+}
