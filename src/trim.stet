@@ -1,6 +1,8 @@
 // Makes a smaller zone that gives the same answers within a span.
 import ./compare { first_disagreement }
+import ./rule { Rule }
 import ./span { Span }
+import ./times { Instant }
 import ./zone { Transition, Zone }
 
 // Keeps these years both as UTC counts them and as the zone's own clocks do.
@@ -44,15 +46,22 @@ fn cut(zone: Zone, span: Span) -> Zone {
 // Returns the fewest of the zone's transitions after which its rule predicts the rest of the span,
 // or none if the rule can't take over.
 fn handover(zone: Zone, span: Span) -> Int? {
-  rule_alone = Zone { initial: zone.initial, transitions: [], rule: try zone.rule }
+  rule = try zone.rule
+  rule_alone = Zone { initial: zone.initial, transitions: [], rule }
   start = zone.count_through(span.first)
   var fewest: Int? = none, last = span.last
   for count in reverse start..zone.count_through(span.last) + 1 {
     first = if count == start { span.first } else { zone.transitions[count - 1].at }
+    if count < zone.transitions.size and not is_portable_from(rule, first) { break }
     if first_disagreement(zone, rule_alone, Span { first, last }) is not none { break }
     fewest = count
     last = first
   }
 
   fewest
+}
+
+// glibc gets a rule's daylight-saving time wrong before 1970, so it can't replace transitions then.
+fn is_portable_from(rule: Rule, instant: Instant) -> Bool {
+  instant >= 0 or not rule.has_daylight()
 }

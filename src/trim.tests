@@ -51,6 +51,16 @@ test "a summer without daylight saving stops the dropping, unless it's after the
   expect trimmed(zone, 2020, 2029) == trimmed(new_york(), 2020, 2029)
 }
 
+test "transitions before 1970 are kept, even if they match the rule as Bermuda's do" {
+  text = """
+    initial -04:00 AST
+    1944-03-12T06:00:00Z -03:00 ADT dst
+    1944-11-05T05:00:00Z -04:00 AST
+    rule AST4ADT,M3.2.0,M11.1.0
+    """
+  expect trimmed(listing.parse(text).zone, 1944, 1944) == text
+}
+
 type NearbyYear = Int where 1998 <= it <= 2006
 
 test "a trimmed file gives the same answers within its span" (
