@@ -104,10 +104,8 @@ fn inspect(name: cli.File, options: Inspect) -> u8 {
 }
 
 fn trim_file(name: cli.File, options: Trim) -> u8 {
-  file = load(name)
-  original = file.contents()
-  zone = trim.trim(original.zone, Span.of_years(options.from, options.to))
-  save(Contents { zone, leaps: original.leaps }, options.out, options.fat, name.path())
+  trimmed = trim.trim(load(name).contents(), Span.of_years(options.from, options.to))
+  save(trimmed, options.out, options.fat, name.path())
   exit_success
 }
 

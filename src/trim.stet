@@ -1,15 +1,23 @@
 // Makes a smaller zone that gives the same answers within a span.
 import ./compare { first_disagreement }
-import ./rule { Rule }
 import ./span { Span }
 import ./times { Instant }
+import ./tzif { Contents }
 import ./zone { Transition, Zone }
 
 // Keeps these years both as UTC counts them and as the zone's own clocks do.
-pub fn trim(zone: Zone, years: Span) -> Zone {
-  span = with_local_times(years, zone)
-  kept = cut(zone, span)
-  if span.first == Int.min_value() { kept } else { kept.anchored(span.first) }
+pub fn trim(original: Contents, years: Span) -> Contents {
+  span = with_local_times(years, original.zone)
+  var zone = cut(original.zone, span, earliest_handover(original))
+  if span.first > Int.min_value() { zone = zone.anchored(span.first) }
+  Contents { zone, leaps: original.leaps }
+}
+
+// Returns the instant from which the rule may stand in for transitions. glibc misses a rule's
+// daylight-saving time before 1970, and starts and ends it early in a file with leap seconds.
+fn earliest_handover(contents: Contents) -> Instant {
+  if contents.zone.rule?.has_daylight() != true { return Int.min_value() }
+  if contents.leaps.records.is_empty() { 0 } else { Int.max_value() }
 }
 
 // Widens the span to take in each instant at which the zone's clocks could show a time inside it.
@@ -24,12 +32,12 @@ fn with_local_times(span: Span, zone: Zone) -> Span {
   Span { first: span.first.saturating_sub(east), last: span.last.saturating_add(west) }
 }
 
-fn cut(zone: Zone, span: Span) -> Zone {
+fn cut(zone: Zone, span: Span, earliest: Instant) -> Zone {
   initial = zone.type_at(span.first)
   start = zone.count_through(span.first)
   end = zone.count_through(span.last)
   reaches_last_transition = end == zone.transitions.size
-  if handover(zone, span) is some(count) and (count < end or reaches_last_transition) {
+  if handover(zone, span, earliest) is some(count) and (count < end or reaches_last_transition) {
     return Zone { initial, transitions: zone.transitions[start..count], rule: zone.rule }
   }
 
@@ -45,23 +53,17 @@ fn cut(zone: Zone, span: Span) -> Zone {
 
 // Returns the fewest of the zone's transitions after which its rule predicts the rest of the span,
 // or none if the rule can't take over.
-fn handover(zone: Zone, span: Span) -> Int? {
-  rule = try zone.rule
-  rule_alone = Zone { initial: zone.initial, transitions: [], rule }
+fn handover(zone: Zone, span: Span, earliest: Instant) -> Int? {
+  rule_alone = Zone { initial: zone.initial, transitions: [], rule: try zone.rule }
   start = zone.count_through(span.first)
   var fewest: Int? = none, last = span.last
   for count in reverse start..zone.count_through(span.last) + 1 {
     first = if count == start { span.first } else { zone.transitions[count - 1].at }
-    if count < zone.transitions.size and not is_portable_from(rule, first) { break }
+    if count < zone.transitions.size and first < earliest { break }
     if first_disagreement(zone, rule_alone, Span { first, last }) is not none { break }
     fewest = count
     last = first
   }
 
   fewest
-}
-
-// glibc gets a rule's daylight-saving time wrong before 1970, so it can't replace transitions then.
-fn is_portable_from(rule: Rule, instant: Instant) -> Bool {
-  instant >= 0 or not rule.has_daylight()
 }

@@ -2,10 +2,10 @@ import ./convert { instants_showing }
 import ./listing
 import ./samples { Sample, new_york_bytes, probes }
 import ./span { WholeYear }
-import ./tzif { Contents, Layout }
+import ./tzif { Layout }
 
 fn trimmed(zone: Zone, from: WholeYear?, to: WholeYear?) -> Text {
-  listing.format(Contents { zone: trim(zone, Span.of_years(from, to)) }).trim_end()
+  listing.format(trim(Contents { zone }, Span.of_years(from, to))).trim_end()
 }
 
 fn new_york() -> Zone { tzif.decode(new_york_bytes).contents().zone }
@@ -61,6 +61,14 @@ test "transitions before 1970 are kept, even if they match the rule as Bermuda's
   expect trimmed(listing.parse(text).zone, 1944, 1944) == text
 }
 
+test "a file with leap seconds keeps them, and the transitions in its span" {
+  leaps = listing.parse("initial +00:00 UTC\nleap 78796800 1").leaps
+  kept = trim(Contents { zone: new_york(), leaps }, Span.of_years(2036, none))
+  expect kept.leaps == leaps
+  expect kept.zone.transitions == new_york().transitions.last_items(4)
+  expect kept.zone.rule == new_york().rule
+}
+
 type NearbyYear = Int where 1998 <= it <= 2006
 
 test "a trimmed file gives the same answers within its span" (
@@ -71,7 +79,7 @@ test "a trimmed file gives the same answers within its span" (
 ) {
   zone = sample.zone()
   years = if span.is_in_order(from, to) { Span.of_years(from, to) } else { Span.of_years(to, from) }
-  bytes = tzif.encode(Contents { zone: trim(zone, years) }, layout)
+  bytes = tzif.encode(trim(Contents { zone }, years), layout)
   kept = tzif.decode(bytes).contents().zone
   for time in (probes(zone) + probes(kept) + [years.first, years.last]).filter(
     time => years.has(time)
@@ -87,7 +95,8 @@ test "the rule couldn't stand in for the last transition that's kept" (
 ) {
   zone = sample.zone()
   years = Span.of_years(1998, to)
-  var transitions = cut(zone, years).transitions.filter(transition => years.has(transition.at))
+  var transitions =
+    cut(zone, years, earliest: 0).transitions.filter(transition => years.has(transition.at))
   if zone.rule is none or transitions.pop() is none { return }
   shorter = Zone.checked(zone.type_at(years.first), transitions, zone.rule) catch :rule_mismatch {
     return
