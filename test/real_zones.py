@@ -1,0 +1,119 @@
+#!/usr/bin/env python3
+"""Checks $PROGRAM on every installed zone, against the C library's reader and Python's."""
+import calendar
+import os
+import struct
+import subprocess
+import sys
+import time
+import zoneinfo
+from datetime import datetime, timezone
+from pathlib import Path
+
+SPANS = [(1900, 1945), (1960, 1968), (1995, 2012), (2027, 2035), (2080, 2090)]
+LAST_32_BIT_TIME = 2**31 - 1
+
+
+def run(*arguments, stdin=None, exit_code=0):
+    command = [os.environ["PROGRAM"], *map(str, arguments)]
+    done = subprocess.run(command, input=stdin, capture_output=True, text=True)
+    assert done.returncode == exit_code, done
+    return done.stdout
+
+
+def installed_zones():
+    """Returns a path for each different TZif file."""
+    paths = [path for top in zoneinfo.TZPATH for path in sorted(Path(top).rglob("*"))]
+    by_contents = {path.read_bytes(): path for path in paths if path.is_file()}
+    return [path for contents, path in by_contents.items() if contents.startswith(b"TZif")]
+
+
+def set_libc_zone(setting):
+    os.environ["TZ"] = setting
+    time.tzset()
+
+
+def libc_answers(path, instants):
+    set_libc_zone(f":{Path(path).resolve()}")
+    times = [time.localtime(instant) for instant in instants]
+    set_libc_zone("UTC0")  # Otherwise the file's leap seconds would shift Python's answers too.
+    return [(*local, local.tm_gmtoff, local.tm_zone) for local in times]
+
+
+def python_zone(path):
+    with open(path, "rb") as file:
+        return zoneinfo.ZoneInfo.from_file(file)
+
+
+def python_answers(path, instants):
+    zone = python_zone(path)
+    times = [datetime.fromtimestamp(instant, zone) for instant in instants]
+    return [(local.utcoffset(), local.tzname()) for local in times]
+
+
+def expect_same(original, copy, instants):
+    for answers in [libc_answers, python_answers]:
+        for instant, old, new in zip(instants, answers(original, instants), answers(copy, instants)):
+            assert old == new, (original, copy, answers.__name__, instant, old, new)
+
+
+def new_year(year, path):
+    """Returns when the year starts in UTC, counting leap seconds if the file does."""
+    instant = calendar.timegm((year, 1, 1, 0, 0, 0))
+    [(*local, offset, _)] = libc_answers(path, [instant])
+    leap_seconds = instant + offset - calendar.timegm(local)
+    return instant + leap_seconds
+
+
+def check_copies(path, transitions):
+    instants = [at + step for at in transitions for step in (-1, 0)]
+    instants += range(new_year(1880, path), new_year(2100, path), 100 * 86400)
+
+    run("build", "-", "-o", "rebuilt", stdin=run("inspect", path))
+    expect_same(path, "rebuilt", instants)
+
+    run("trim", path, "-o", "whole", "--fat")
+    run("compare", path, "whole")
+    expect_same(path, "whole", instants)
+
+    # With its version changed to 1, a file shows readers only its 32-bit section.
+    Path("narrow").write_bytes(b"TZif\0" + Path("whole").read_bytes()[5:])
+    expect_same(path, "narrow", [at for at in instants if abs(at) <= LAST_32_BIT_TIME])
+
+    for first_year, last_year in SPANS:
+        name = f"from_{first_year}"
+        first, last = new_year(first_year, path), new_year(last_year + 1, path) - 1
+        run("trim", path, "--from", first_year, "--to", last_year, "-o", name)
+        expect_same(path, name, [first, last] + [at for at in instants if first <= at <= last])
+
+
+def check_conversions(path, transition):
+    zone = python_zone(path)
+    local = datetime.fromtimestamp(transition, zone)
+    assert run("to-local", path, f"@{transition}").split()[:2] == [local.isoformat(), local.tzname()]
+
+    # This is the first local time that the transition skips or repeats.
+    before = datetime.fromtimestamp(transition - 1, zone)
+    utc = datetime.fromtimestamp(transition, timezone.utc)
+    wall = (utc + min(before.utcoffset(), local.utcoffset())).replace(tzinfo=None)
+    guesses = {wall.replace(tzinfo=zone, fold=fold).astimezone(timezone.utc) for fold in (0, 1)}
+    expected = sorted(at for at in guesses if at.astimezone(zone).replace(tzinfo=None) == wall)
+    output = run("to-utc", path, wall.isoformat(), exit_code=0 if expected else 1)
+    found = [line.split()[0] for line in output.splitlines()]
+    assert found == [f"{at:%Y-%m-%dT%H:%M:%SZ}" for at in expected], (path, wall, found)
+
+
+zones = installed_zones()
+if not zones:
+    Path(os.environ["SKIP_FILE"]).write_text("no time zone files are installed")
+    sys.exit()
+
+for path in zones:
+    contents = path.read_bytes()
+    leap_count, transition_count = struct.unpack_from(">II", contents, 28)
+    transitions = struct.unpack_from(f">{transition_count}i", contents, 44)
+    check_copies(path, transitions)
+    if leap_count == 0:  # Python ignores leap seconds.
+        for transition in transitions[-2:]:
+            check_conversions(path, transition)
+print(f"checked {len(zones)} zones")
