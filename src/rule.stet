@@ -35,6 +35,9 @@ pub fn Rule.type_at(self, instant: Instant) -> TimeType {
 
 // Returns an instant through which the type at `from` stays in effect.
 pub fn Rule.steady_through(self, from: Instant) -> Instant {
+  claim result >= from
+  claim every instant in from..=result { @type_at(instant) == @type_at(from) }
+
   if @daylight is some(daylight) { daylight.seasons.steady_through(from) } else { Int.max_value() }
 }
 

@@ -66,6 +66,9 @@ pub fn Seasons.is_daylight(self, instant: Instant) -> Bool {
 // Returns an instant through which the season at `from` lasts. That's its last instant, unless the
 // cycle ends first.
 pub fn Seasons.steady_through(self, from: Instant) -> Instant {
+  claim result >= from
+  claim every instant in from..=result { @is_daylight(instant) == @is_daylight(from) }
+
   if @switches_by(0) == @switches_by(seconds_per_cycle - 1) { return Int.max_value() }
   position = position_in_cycle(from)
   next = min(@switches.get(@switches_by(position)) else seconds_per_cycle, seconds_per_cycle)

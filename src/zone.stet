@@ -38,6 +38,9 @@ pub fn Zone.checked(
   take transitions: List<Transition>,
   take rule: Rule?,
 ) -> Zone {
+  claim succeeds == (is_in_order(old transitions) and rule_fits(old transitions, old rule))
+  claim if succeeds { result.transitions == old transitions }
+
   for i in 1..transitions.size {
     if transitions[i].at <= transitions[i - 1].at {
       fail Invalid.out_of_order(transitions[i].at, transitions[i - 1].at)
@@ -50,10 +53,22 @@ pub fn Zone.checked(
 
 // Counts the transitions up to and including this instant.
 pub fn Zone.count_through(self, instant: Instant) -> Int {
+  claim 0 <= result <= @transitions.size
+  claim every i in 0..@transitions.size { (i < result) == (@transitions[i].at <= instant) }
+
   @transitions.partition_point(transition => transition.at <= instant)
 }
 
 pub fn Zone.type_at(self, instant: Instant) -> TimeType {
+  claim if @transitions.first() is some(first) and instant < first.at { result == @initial }
+  claim every i in 1..@transitions.size {
+    if @transitions[i - 1].at <= instant < @transitions[i].at { result == @transitions[i - 1].to }
+  }
+
+  claim if instant >= @settles_at() {
+    result == (@rule?.type_at(instant) else @transitions.last()?.to else @initial)
+  }
+
   count = @count_through(instant)
   if count == @transitions.size and @rule is some(rule) { return rule.type_at(instant) }
   if count == 0 { @initial } else { @transitions[count - 1].to }
@@ -61,6 +76,9 @@ pub fn Zone.type_at(self, instant: Instant) -> TimeType {
 
 // Returns an instant through which the type at `from` stays in effect. It may stay longer.
 pub fn Zone.steady_through(self, from: Instant) -> Instant {
+  claim result >= from
+  claim every instant in from..=result { @type_at(instant) == @type_at(from) }
+
   if @transitions.get(@count_through(from)) is some(next) { return next.at - 1 }
   if @rule is some(rule) { rule.steady_through(from) } else { Int.max_value() }
 }
@@ -70,6 +88,8 @@ pub fn Zone.settles_at(self) -> Instant { @transitions.last()?.at else Int.min_v
 
 // Lists every offset that the zone mentions, with repeats.
 pub fn Zone.offsets(self) -> List<Offset> {
+  claim every instant: Instant { result.has(@type_at(instant).offset) }
+
   var offsets = @transitions.map(transition => transition.to.offset)
   offsets.push(@initial.offset)
   if @rule is some(rule) { offsets.extend(rule.offsets()) }
@@ -92,6 +112,10 @@ fn Zone.is_often_misread(self) -> Bool {
 // Begins a zone that's often misread with a transition to the type that it has anyway, so that all
 // readers agree from that instant on. Before it, the initial type applies.
 pub fn Zone.anchored(take self, at: Instant) -> Zone {
+  claim every instant in at..=Int.max_value() {
+    result.type_at(instant) == (old self).type_at(instant)
+  }
+
   if not @is_often_misread() or @count_through(at) > 0 { return self }
   anchor = Transition { at, to: @type_at(at) }
   Zone { initial: @initial, transitions: [anchor] + @transitions, rule: @rule }
