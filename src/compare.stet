@@ -3,7 +3,7 @@ import ./calendar { seconds_per_cycle }
 import ./span { Span }
 import ./time_type { TimeType }
 import ./times { Instant }
-import ./zone { Zone }
+import ./zone { Zone, repeats_once_settled }
 
 // Throughout the span, one zone gives `left` and the other gives `right`.
 pub data Difference { span: Span, left: TimeType, right: TimeType }
@@ -12,27 +12,78 @@ pub Difference is Shown {
   fn text(self) -> Text { "{@span}: {@left} | {@right}" }
 }
 
+pub spec fn Difference.is_true_of(self, a: Zone, b: Zone) -> Bool {
+  @left != @right and every instant in @span.first..=@span.last {
+    a.type_at(instant) == @left and b.type_at(instant) == @right
+  }
+}
+
+// Whether the zones agree at each instant from `first` through `last`.
+pub spec fn agree(a: Zone, b: Zone, first: Int, last: Int) -> Bool {
+  every instant: Instant {
+    if first <= instant <= last { a.type_at(instant) == b.type_at(instant) }
+  }
+}
+
 pub fn first_disagreement(a: Zone, b: Zone, span: Span) -> Instant? {
+  claim if result is some(found) {
+    span.has(found) and a.type_at(found) != b.type_at(found) and agree(a, b, span.first, found - 1)
+  } else {
+    agree(a, b, span.first, span.last)
+  }
+
   // Once both zones are past their transitions they repeat, so one cycle decides for all time.
   settled = max(span.first, max(a.settles_at(), b.settles_at()))
   horizon = min(span.last, settled.checked_add(seconds_per_cycle) else span.last)
   var instant = span.first
   while a.type_at(instant) == b.type_at(instant) {
+    invariant span.first <= instant <= span.last
+    invariant agree(a, b, span.first, instant - 1)
+
     through = both_steady_through(a, b, instant)
-    if through >= horizon { return none }
+    prove agree(a, b, span.first, through)
+    if through >= horizon {
+      proof if horizon < span.last { one_cycle_decides(a, b, settled) }
+      return none
+    }
+
     instant = through + 1
   }
 
   instant
 }
 
+proof fn one_cycle_decides(a: Zone, b: Zone, from: Instant) {
+  require a.settles_at() <= from, b.settles_at() <= from
+  require agree(a, b, from, from + seconds_per_cycle)
+  claim every instant in from..=Int.max_value() { a.type_at(instant) == b.type_at(instant) } by {
+    twin = from + (instant - from) % seconds_per_cycle
+    repeats_once_settled(a, instant, twin)
+    repeats_once_settled(b, instant, twin)
+  }
+}
+
 // Returns the first difference in the span. It runs until either zone changes, or the span ends.
 pub fn first_difference(a: Zone, b: Zone, span: Span) -> Difference? {
+  claim if result is some(found) {
+    span.has(found.span.first)
+      and span.has(found.span.last)
+      and found.is_true_of(a, b)
+      and agree(a, b, span.first, found.span.first - 1)
+  } else {
+    agree(a, b, span.first, span.last)
+  }
+
   first = try first_disagreement(a, b, span)
   left = a.type_at(first)
   right = b.type_at(first)
   var last = both_steady_through(a, b, first)
   while last < span.last and a.type_at(last + 1) == left and b.type_at(last + 1) == right {
+    invariant first <= last
+    invariant every instant in first..=last {
+      a.type_at(instant) == left and b.type_at(instant) == right
+    }
+
     last = both_steady_through(a, b, last + 1)
   }
 
@@ -48,8 +99,26 @@ pub data Comparison { differences: List<Difference>, more_from: Instant? }
 
 // Two closing rules can disagree without end, so this stops after `limit` differences.
 pub fn compare(a: Zone, b: Zone, span: Span, limit: Size) -> Comparison {
+  claim every listed in result.differences { listed.is_true_of(a, b) }
+  claim every instant in span.first..=span.last {
+    a.type_at(instant) == b.type_at(instant)
+      or result.differences.any(listed => listed.span.has(instant))
+      or (result.more_from is some(more) and instant >= more)
+  }
+
+  claim if result.more_from is some(more) {
+    result.differences.size == limit and a.type_at(more) != b.type_at(more)
+  }
+
   var differences = List<Difference>(), rest = span
   while first_difference(a, b, rest) is some(difference) {
+    invariant rest.last == span.last and span.first <= rest.first
+    invariant every listed in differences { listed.is_true_of(a, b) }
+    invariant every instant in span.first..rest.first {
+      a.type_at(instant) == b.type_at(instant)
+        or differences.any(listed => listed.span.has(instant))
+    }
+
     found = difference.span
     if differences.size == limit { return Comparison { differences, more_from: found.first } }
     differences.push(difference)

@@ -1,4 +1,5 @@
 // What a TZif file means: the time type that's in effect at each instant.
+import ./calendar { seconds_per_cycle }
 import ./rule { Rule }
 import ./time_type { TimeType }
 import ./times { Instant, Offset }
@@ -85,6 +86,12 @@ pub fn Zone.steady_through(self, from: Instant) -> Instant {
 
 // Returns the instant from which only the rule, or else the last type, applies.
 pub fn Zone.settles_at(self) -> Instant { @transitions.last()?.at else Int.min_value() }
+
+pub proof fn repeats_once_settled(zone: Zone, one: Instant, other: Instant) {
+  require zone.settles_at() <= one, zone.settles_at() <= other
+  require (one - other) % seconds_per_cycle == 0
+  claim zone.type_at(one) == zone.type_at(other)
+}
 
 // Lists every offset that the zone mentions, with repeats.
 pub fn Zone.offsets(self) -> List<Offset> {
