@@ -1,5 +1,5 @@
 // Makes a smaller zone that gives the same answers within a span.
-import ./compare { first_disagreement }
+import ./compare { agree, first_disagreement }
 import ./span { Span }
 import ./times { Instant }
 import ./tzif { Contents }
@@ -7,6 +7,17 @@ import ./zone { Transition, Zone }
 
 // Keeps these years both as UTC counts them and as the zone's own clocks do.
 pub fn trim(original: Contents, years: Span) -> Contents {
+  claim every instant in years.first..=years.last {
+    result.zone.type_at(instant) == original.zone.type_at(instant)
+  }
+
+  // Nobody's clock is wrong on a day that their own calendar puts in these years.
+  claim every instant: Instant {
+    if years.first <= instant + original.zone.type_at(instant).offset <= years.last {
+      result.zone.type_at(instant) == original.zone.type_at(instant)
+    }
+  }
+
   span = with_local_times(years, original.zone)
   var zone = cut(original.zone, span, earliest_handover(original))
   if span.first > Int.min_value() { zone = zone.anchored(span.first) }
@@ -23,8 +34,17 @@ fn earliest_handover(contents: Contents) -> Instant {
 // Widens the span to take in each instant at which the zone's clocks could show a time inside it.
 // An open end stays open.
 fn with_local_times(span: Span, zone: Zone) -> Span {
+  claim result.has(span.first) and result.has(span.last)
+  claim every instant: Instant {
+    if span.first <= instant + zone.type_at(instant).offset <= span.last { result.has(instant) }
+  }
+
   var east = 0, west = 0
-  for offset in zone.offsets() {
+  offsets = zone.offsets()
+  for done, offset in offsets {
+    invariant east >= 0 and west >= 0
+    invariant every seen in offsets[..done] { -west <= seen <= east }
+
     east = max(east, offset)
     west = max(west, -offset)
   }
@@ -33,6 +53,8 @@ fn with_local_times(span: Span, zone: Zone) -> Span {
 }
 
 fn cut(zone: Zone, span: Span, earliest: Instant) -> Zone {
+  claim agree(zone, result, span.first, span.last)
+
   initial = zone.type_at(span.first)
   start = zone.count_through(span.first)
   end = zone.count_through(span.last)
@@ -54,10 +76,30 @@ fn cut(zone: Zone, span: Span, earliest: Instant) -> Zone {
 // Returns the fewest of the zone's transitions after which its rule predicts the rest of the span,
 // or none if the rule can't take over.
 fn handover(zone: Zone, span: Span, earliest: Instant) -> Int? {
+  claim if result is some(count) {
+    zone.count_through(span.first) <= count <= zone.count_through(span.last)
+      and zone.rule is some(rule)
+      and every instant in span.first..=span.last {
+        if zone.count_through(instant) >= count { zone.type_at(instant) == rule.type_at(instant) }
+      }
+  } else {
+    zone.rule is none or zone.count_through(span.last) < zone.transitions.size
+  }
+
   rule_alone = Zone { initial: zone.initial, transitions: [], rule: try zone.rule }
   start = zone.count_through(span.first)
   var fewest: Int? = none, last = span.last
   for count in reverse start..zone.count_through(span.last) + 1 {
+    invariant span.has(last)
+    invariant fewest == if count > zone.count_through(span.last) { none } else { count }
+    invariant every instant in span.first..=span.last {
+      if zone.count_through(instant) >= count {
+        zone.type_at(instant) == rule_alone.type_at(instant)
+      } else {
+        instant <= last
+      }
+    }
+
     first = if count == start { span.first } else { zone.transitions[count - 1].at }
     if count < zone.transitions.size and first < earliest { break }
     if first_disagreement(zone, rule_alone, Span { first, last }) is not none { break }
