@@ -77,3 +77,20 @@ test "a malformed rule is refused" {
     expect Rule.parse(text) fails Malformed { .. }
   }
 }
+
+type ChangeHours = Int where -167 <= it <= 167
+data AnyChange { form: u8, day: u16, hours: ChangeHours }
+
+fn AnyChange.text(self) -> Text {
+  day = match @form % 3 {
+    0 => "J{@day % 365 + 1}"
+    1 => "{@day % 366}"
+    else => "M{@day % 12 + 1}.{@day % 5 + 1}.{@day % 7}"
+  }
+
+  "{day}/{@hours}"
+}
+
+test "a rule is accepted however its seasons meet or cross" (start: AnyChange, end: AnyChange) {
+  expect Rule.parse("AAA0BBB,{start.text()},{end.text()}").has_daylight()
+}

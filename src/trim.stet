@@ -7,6 +7,7 @@ import ./zone { Transition, Zone }
 
 // Keeps these years both as UTC counts them and as the zone's own clocks do.
 pub fn trim(original: Contents, years: Span) -> Contents {
+  claim never panics
   claim every instant in years.first..=years.last {
     result.zone.type_at(instant) == original.zone.type_at(instant)
   }

@@ -125,5 +125,7 @@ pub fn Zone.anchored(take self, at: Instant) -> Zone {
 
   if not @is_often_misread() or @count_through(at) > 0 { return self }
   anchor = Transition { at, to: @type_at(at) }
+
+  // allow(slow-guard): it runs once, on a list that has just been copied anyway.
   Zone { initial: @initial, transitions: [anchor] + @transitions, rule: @rule }
 }
