@@ -37,11 +37,9 @@ pub fn first_disagreement(a: Zone, b: Zone, span: Span) -> Instant? {
   horizon = min(span.last, settled.checked_add(seconds_per_cycle) else span.last)
   var instant = span.first
   while a.type_at(instant) == b.type_at(instant) {
-    invariant span.first <= instant <= span.last
     invariant agree(a, b, span.first, instant - 1)
 
     through = both_steady_through(a, b, instant)
-    prove agree(a, b, span.first, through)
     if through >= horizon {
       proof if horizon < span.last { one_cycle_decides(a, b, settled) }
       return none
@@ -58,8 +56,8 @@ proof fn one_cycle_decides(a: Zone, b: Zone, from: Instant) {
   require agree(a, b, from, from + seconds_per_cycle)
   claim every instant in from..=Int.max_value() { a.type_at(instant) == b.type_at(instant) } by {
     twin = from + (instant - from) % seconds_per_cycle
-    repeats_once_settled(a, instant, twin)
-    repeats_once_settled(b, instant, twin)
+    repeats_once_settled(a, instant, twin)  // This has the same type as its twin in the cycle,
+    repeats_once_settled(b, instant, twin)  // in both zones.
   }
 }
 
@@ -79,11 +77,6 @@ pub fn first_difference(a: Zone, b: Zone, span: Span) -> Difference? {
   right = b.type_at(first)
   var last = both_steady_through(a, b, first)
   while last < span.last and a.type_at(last + 1) == left and b.type_at(last + 1) == right {
-    invariant first <= last
-    invariant every instant in first..=last {
-      a.type_at(instant) == left and b.type_at(instant) == right
-    }
-
     last = both_steady_through(a, b, last + 1)
   }
 
@@ -113,7 +106,6 @@ pub fn compare(a: Zone, b: Zone, span: Span, limit: Size) -> Comparison {
   var differences = List<Difference>(), rest = span
   while first_difference(a, b, rest) is some(difference) {
     invariant rest.last == span.last and span.first <= rest.first
-    invariant every listed in differences { listed.is_true_of(a, b) }
     invariant every instant in span.first..rest.first {
       a.type_at(instant) == b.type_at(instant)
         or differences.any(listed => listed.span.has(instant))

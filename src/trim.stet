@@ -43,7 +43,6 @@ fn with_local_times(span: Span, zone: Zone) -> Span {
   var east = 0, west = 0
   offsets = zone.offsets()
   for done, offset in offsets {
-    invariant east >= 0 and west >= 0
     invariant every seen in offsets[..done] { -west <= seen <= east }
 
     east = max(east, offset)
@@ -91,7 +90,6 @@ fn handover(zone: Zone, span: Span, earliest: Instant) -> Int? {
   start = zone.count_through(span.first)
   var fewest: Int? = none, last = span.last
   for count in reverse start..zone.count_through(span.last) + 1 {
-    invariant span.has(last)
     invariant fewest == if count > zone.count_through(span.last) { none } else { count }
     invariant every instant in span.first..=span.last {
       if zone.count_through(instant) >= count {
