@@ -3,12 +3,27 @@
 ## Open questions
 - What should a trimmed file say outside its span? RFC 9636 marks that time as unknown, but then a file with an end can't have a closing rule, and has to list every transition. SPEC.md wants small files, so the rule is kept, and nothing is promised outside the span.
 - Are a span's years counted in UTC or on local clocks? `trim` keeps enough for both. `compare` counts in UTC, since its two files may have different clocks.
+- Should a predicted transition be dropped if glibc would then get the time wrong? It misreads a daylight-saving rule before 1970, and in a file with leap seconds. Rule 1 below wins over rule 2, so those transitions are kept.
 
 ## Rules that must always hold
 1. Within the kept span, a trimmed file gives exactly the same offset and abbreviation as the original.
-2. A trimmed file doesn't end with a transition that its closing rule could stand in for.
+2. A trimmed file doesn't end with a transition that its closing rule could stand in for, unless common readers need it.
 3. A repeated local time yields both instants, and a skipped one yields none.
 4. Transitions that are out of order make the file invalid.
 5. A comparison misses no instant where two files disagree, and reports none where they agree.
 6. A file that I write says what I listed, to this program and to other readers of TZif.
 7. A damaged file is refused with a reason, and a failed run leaves my files as they were.
+
+## Other rules
+- Two transitions at the same instant are out of order. `build` never sorts a list.
+- Damage in either section makes a file invalid, as do extra bytes at its end and a rule that disagrees with the last transition. The two sections needn't agree with each other.
+- With no rule, the last transition's type stays in effect. With a rule and no transitions, the rule overrides the initial type.
+- A rule with daylight-saving time has to give its dates, so `EST5EDT` alone is refused. Each season runs from a year's start date to that year's end date, or to the next year's if the end comes first.
+- If a zone begins in daylight-saving time, or has only a rule, some readers need a first transition. `trim` adds one at `--from`, and `build` adds one 2^59 seconds before 1970.
+- A span that ends before the last transition keeps the rule only if that saves a transition. Otherwise its transitions, if it has any, end with one that changes nothing and marks the end of the span.
+- Files are written in the lowest version that can hold them, but at least version 2, and without the standard/wall and UT/local indicators.
+- The times that users see and give never count leap seconds, except in `leap` lines. `trim` keeps the whole leap table, `compare` doesn't compare it, and a transition on a leap second is refused.
+- `compare` counts a difference in the offset, the abbreviation or the daylight-saving flag.
+- In a list, an abbreviation's bytes other than letters, digits, + and - are written as %XX, and an empty one as `""`.
+- Dates are Gregorian in every year, and there's a year 0.
+- An output replaces any file of that name, all or nothing, but is refused if it's the input.
