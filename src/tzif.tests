@@ -100,6 +100,24 @@ test "a fat file's sections agree wherever 32 bits reach" (sample: Sample, era: 
   }
 }
 
+// Python's reader ran off the end of London's file, once it was trimmed to 1942.
+test "a final daylight-saving type that never follows standard time is stored last" {
+  cases: List<(List<Kind>, Int)> = [
+    ([:edt, :ewt, :edt], 4),
+    ([:flagged_est, :ewt, :est, :flagged_est], 4),
+    ([:edt, :ewt, :ewt], 3),
+    ([:edt, :ewt, :est, :edt], 3),
+  ]
+
+  for (kinds, types) in cases {
+    transitions = List.filled_by(kinds.size, i => change("@{i}", kinds[i]))
+    contents = Contents { zone: Zone { initial: Kind.est.time_type(), transitions, rule: none } }
+    file = decode(encode(contents, :slim))
+    expect file.wide?.counts.types == types
+    expect file.contents() == contents
+  }
+}
+
 fn version_with(rule: Str, corrections: [i32]) -> Int {
   zone = Zone { initial: Kind.est.time_type(), transitions: [], rule: Rule.parse(rule) }
   decode(encode(Contents { zone, leaps: leaps_of(corrections) }, :slim)).narrow.version

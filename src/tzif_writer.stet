@@ -63,13 +63,17 @@ fn write_section(edit out: List<u8>, contents: Contents, version: u8, width: Wid
   var table = TypeTable {}, type_indexes = List<u8>()
   _ = table.index_of(zone.initial)  // The initial type has to be number 0.
   for transition in zone.transitions { type_indexes.push(table.index_of(transition.to)) }
+  if needs_last_record(zone.transitions)
+      and Int(type_indexes[type_indexes.size - 1]) + 1 < table.size() < max_types {
+    type_indexes[type_indexes.size - 1] = table.add(zone.transitions[type_indexes.size - 1].to)
+  }
 
   out.extend(magic)
   out.push(version)
   out.grow_by(reserved_bytes, 0)
 
   // The two zeros leave out the UT/local and standard/wall indicators.
-  for count in [0, 0, leaps.records.size, type_indexes.size, table.indexes.size, table.names.size] {
+  for count in [0, 0, leaps.records.size, type_indexes.size, table.size(), table.names.size] {
     out.put_be32(u32.of(count) else fail TooLarge.count)
   }
 
@@ -86,6 +90,17 @@ fn write_section(edit out: List<u8>, contents: Contents, version: u8, width: Wid
   }
 }
 
+// Python works out how much a daylight-saving type saves from the standard time before it. If it
+// finds none for the final type, it reads past the last transition, unless that type is stored
+// last.
+fn needs_last_record(transitions: [Transition]) -> Bool {
+  [_, .., last] = transitions else return false
+  last.to.is_dst and every i in 1..transitions.size {
+    before = transitions[i - 1].to
+    transitions[i].to != last.to or before.is_dst or before.offset == last.to.offset
+  }
+}
+
 fn write_time(edit out: List<u8>, time: Int, width: Width) {
   match width {
     :narrow => out.put_be32(u32.wrap(i32(time)))
@@ -93,13 +108,20 @@ fn write_time(edit out: List<u8>, time: Int, width: Width) {
   }
 }
 
+const max_types = 256
+
 // The types that a section uses and their abbreviations, as they're stored.
 type TypeTable { indexes: Map<TimeType, u8> = Map(), records: List<u8> = [], names: List<u8> = [] }
 
+fn TypeTable.size(self) -> Int { @records.size / type_record_bytes }
+
 // Adds the type if it's new.
 fn TypeTable.index_of(edit self, time_type: TimeType) -> u8 {
-  if @indexes.get(time_type) is some(known) { return known }
-  index = u8.of(@indexes.size) else fail TooLarge.types
+  @indexes.get(time_type) else @add(time_type)
+}
+
+fn TypeTable.add(edit self, time_type: TimeType) -> u8 {
+  index = u8.of(@size()) else fail TooLarge.types
   name_start = @start_of(time_type.abbreviation.value)
   @indexes[time_type] = index
   @records.put_be32(u32.wrap(time_type.offset))
