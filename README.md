@@ -49,6 +49,17 @@ Builds, inspects, trims and compares TZif time zone files (RFC 9636, versions 1 
 
 The exit code is 0 for success, 1 if the files disagree or the local time is skipped, and 2 for an invalid file or any other trouble. NOTES.md has the finer rules.
 
+## Other readers
+
+glibc and Python's `zoneinfo` misread a daylight-saving rule in some cases:
+
+- Before 1970 (glibc).
+- In a file with leap seconds (both).
+- If a change can fall outside its own year, in UTC or on the zone's clocks, as in the all-year rule `EST5EDT,J1/0,J365/25`. Also if the start and the end can coincide, or don't come in the same order every year (both).
+- If a day is `J59`, or a plain number with no `J` or `M` (Python).
+
+`trim` never drops a transition in favor of the rule there.
+
 ## What's proved, and what's tested
 
 These are proved for every zone and every 64-bit instant. They're about a zone in memory, after it's read and before it's written.

@@ -58,3 +58,8 @@ pub fn Date.from_day_number(day_number: Int) -> Date {
     day: day_of_year - days_before_month(months_since_march) + 1,
   }
 }
+
+// Returns the year's first second, counted from 1970.
+pub fn start_of_year(year: Int) -> Int {
+  Date { year, month: 1, day: 1 }.day_number() * seconds_per_day
+}

@@ -9,6 +9,8 @@ pub type Rule {
   pub readonly text: Text,
   // Whether it has a time of day that only version 3 of TZif allows.
   pub readonly is_extended: Bool = false,
+  // Whether common readers of TZif get it right, from 1970 on.
+  pub readonly is_portable: Bool = true,
   standard: TimeType,
   daylight: Daylight? = none,
 }
@@ -75,6 +77,7 @@ fn read_rule(text: Str) -> Rule {
   Rule {
     text,
     is_extended: has_signed_time or max(start.time, end.time) > seconds_per_day,
+    is_portable: seasons.are_portable(start, end),
     standard,
     daylight: Daylight { time_type, seasons: Seasons(start, end) },
   }

@@ -28,6 +28,27 @@ fn Change.instant_in(self, year: Int) -> Instant {
   @day.number_in(year) * seconds_per_day + @time - @offset
 }
 
+// Whether common readers agree on when these changes happen. glibc and Python look at one year at a
+// time, so each change has to stay in its year, on any clock, and the same one has to come first.
+pub fn are_portable(start: Change, end: Change) -> Bool {
+  // Python is a day out for these.
+  if [start, end].any(change => change.day is :zero_based(_) | :julian(59)) { return false }
+
+  starts_first = start.instant_in(2000) < end.instant_in(2000)
+
+  // These years begin on each weekday, both with and without a leap day.
+  for year in 2000..2028 {
+    (from, until) = (start.instant_in(year), end.instant_in(year))
+    if from == until or (from < until) != starts_first { return false }
+    for offset in [0, start.offset, end.offset] {
+      if min(from, until) + offset < calendar.start_of_year(year) { return false }
+      if max(from, until) + offset > calendar.start_of_year(year + 1) { return false }
+    }
+  }
+
+  true
+}
+
 // The instants at which daylight-saving time starts and ends, in turn, over the 400 years from
 // 1970. The calendar repeats, so they answer for all time.
 pub type Seasons { switches: List<Instant> }

@@ -1,4 +1,4 @@
-import ./calendar { Date, seconds_per_day }
+import ./calendar { start_of_year }
 import ./times { Instant }
 
 // A stretch of time that includes both of its ends, so that it can reach the last 64-bit instant.
@@ -12,17 +12,13 @@ pub fn Span.of_years(from: WholeYear?, to: WholeYear?) -> Span {
   require is_in_order(from, to)
 
   Span {
-    first: if from is some(year) { start_of(year) } else { Int.min_value() },
-    last: if to is some(year) { start_of(year + 1) - 1 } else { Int.max_value() },
+    first: if from is some(year) { start_of_year(year) } else { Int.min_value() },
+    last: if to is some(year) { start_of_year(year + 1) - 1 } else { Int.max_value() },
   }
 }
 
 pub fn is_in_order(from: WholeYear?, to: WholeYear?) -> Bool {
   not (from is some(first) and to is some(last) and first > last)
-}
-
-fn start_of(year: Int) -> Instant {
-  Date { year, month: 1, day: 1 }.day_number() * seconds_per_day
 }
 
 pub fn Span.has(self, instant: Instant) -> Bool { @first <= instant <= @last }

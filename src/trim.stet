@@ -28,8 +28,9 @@ pub fn trim(original: Contents, years: Span) -> Contents {
 // Returns the instant from which the rule may stand in for transitions. glibc misses a rule's
 // daylight-saving time before 1970, and starts and ends it early in a file with leap seconds.
 fn earliest_handover(contents: Contents) -> Instant {
-  if contents.zone.rule?.has_daylight() != true { return Int.min_value() }
-  if contents.leaps.records.is_empty() { 0 } else { Int.max_value() }
+  rule = contents.zone.rule else return Int.min_value()
+  if not rule.has_daylight() { return Int.min_value() }
+  if rule.is_portable and contents.leaps.records.is_empty() { 0 } else { Int.max_value() }
 }
 
 // Widens the span to take in each instant at which the zone's clocks could show a time inside it.

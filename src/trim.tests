@@ -61,6 +61,18 @@ test "transitions before 1970 are kept, even if they match the rule as Bermuda's
   expect trimmed(listing.parse(text).zone, 1944, 1944) == text
 }
 
+// glibc would start daylight-saving time three hours early, at midnight UTC.
+test "transitions are kept if other readers misread the rule that predicts them" {
+  text = """
+    initial -05:00 EST
+    2020-01-01T03:00:00Z -04:00 EDT dst
+    2020-06-29T06:00:00Z -05:00 EST
+    2021-01-01T03:00:00Z -04:00 EDT dst
+    rule EST5EDT,J365/22,J180
+    """
+  expect trimmed(listing.parse(text).zone, 2020, none) == text
+}
+
 test "a file with leap seconds keeps them, and the transitions in its span" {
   leaps = listing.parse("initial +00:00 UTC\nleap 78796800 1").leaps
   kept = trim(Contents { zone: new_york(), leaps }, Span.of_years(2036, none))
