@@ -4,6 +4,7 @@
 - What should a trimmed file say outside its span? RFC 9636 marks that time as unknown, but then a file with an end can't have a closing rule, and has to list every transition. SPEC.md wants small files, so the rule is kept, and nothing is promised outside the span.
 - Are a span's years counted in UTC or on local clocks? `trim` keeps enough for both. `compare` counts in UTC, since its two files may have different clocks.
 - Should a predicted transition be dropped if glibc or Python would then get the time wrong? They misread a daylight-saving rule in the cases that README.md lists. Rule 1 below wins over rule 2, so those transitions are kept.
+- Should `build` write out a rule's changes where other readers misread the rule? Rule 6 doesn't hold for them there: with only `rule EST5EDT,M3.2.0,M11.1.0`, glibc has no summer time before 1970. No list of transitions can cover all of such a rule's years, and SPEC.md wants small files, so `build` adds none, and README.md gives the limits.
 
 ## Rules that must always hold
 1. Within the kept span, a trimmed file gives exactly the same offset and abbreviation as the original.

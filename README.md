@@ -58,7 +58,9 @@ glibc and Python's `zoneinfo` misread a daylight-saving rule in some cases:
 - If a change can fall outside its own year, in UTC or on the zone's clocks, as in the all-year rule `EST5EDT,J1/0,J365/25`. Also if the start and the end can coincide, or don't come in the same order every year (both).
 - If a day is `J59`, or a plain number with no `J` or `M` (Python).
 
-`trim` never drops a transition in favor of the rule there.
+`trim` never drops a transition in favor of the rule there. `build` writes just what you list, so **list the transitions themselves for any such time that matters.** For example, with only `initial -05:00 EST` and `rule EST5EDT,M3.2.0,M11.1.0`, July 1969 is EDT to tztrim and Python, but EST to glibc.
+
+Python also needs offsets of less than 24 hours, doesn't subtract leap seconds, and can give the wrong abbreviation between two changes that are so close that they're out of order on local clocks.
 
 ## What's proved, and what's tested
 

@@ -3,22 +3,15 @@
 import calendar
 import os
 import struct
-import subprocess
 import sys
-import time
 import zoneinfo
 from datetime import datetime, timezone
 from pathlib import Path
 
+from readers import libc_answers, python_zone, run
+
 SPANS = [(1900, 1945), (1960, 1968), (1995, 2012), (2027, 2035), (2080, 2090)]
 LAST_32_BIT_TIME = 2**31 - 1
-
-
-def run(*arguments, stdin=None, exit_code=0):
-    command = [os.environ["PROGRAM"], *map(str, arguments)]
-    done = subprocess.run(command, input=stdin, capture_output=True, text=True)
-    assert done.returncode == exit_code, done
-    return done.stdout
 
 
 def installed_zones():
@@ -26,23 +19,6 @@ def installed_zones():
     paths = [path for top in zoneinfo.TZPATH for path in sorted(Path(top).rglob("*"))]
     by_contents = {path.read_bytes(): path for path in paths if path.is_file()}
     return [path for contents, path in by_contents.items() if contents.startswith(b"TZif")]
-
-
-def set_libc_zone(setting):
-    os.environ["TZ"] = setting
-    time.tzset()
-
-
-def libc_answers(path, instants):
-    set_libc_zone(f":{Path(path).resolve()}")
-    times = [time.localtime(instant) for instant in instants]
-    set_libc_zone("UTC0")  # Otherwise the file's leap seconds would shift Python's answers too.
-    return [(*local, local.tm_gmtoff, local.tm_zone) for local in times]
-
-
-def python_zone(path):
-    with open(path, "rb") as file:
-        return zoneinfo.ZoneInfo.from_file(file)
 
 
 def python_answers(path, instants):
