@@ -53,6 +53,16 @@ pub fn LeapSeconds.to_utc(self, file_time: Int) -> Instant {
   fail Invalid.no_such_second
 }
 
+// A leap second has no instant, so it gets the one before it.
+pub fn LeapSeconds.to_utc_rounded_down(self, file_time: i32) -> Instant {
+  Int(file_time) - @correction_at(file_time)
+}
+
+// Whether a leap removes this second, so that no transition can be stored there.
+pub fn LeapSeconds.removes(self, instant: Instant) -> Bool {
+  @add_correction(instant) is some(file_time) and @subtract_correction(file_time) != instant
+}
+
 pub fn LeapSeconds.to_file_time(self, instant: Instant) -> Int {
   if @add_correction(instant) is some(file_time) and @subtract_correction(file_time) == instant {
     return file_time
@@ -61,9 +71,12 @@ pub fn LeapSeconds.to_file_time(self, instant: Instant) -> Int {
   fail Invalid.no_such_second
 }
 
+fn LeapSeconds.correction_at(self, file_time: Int) -> Int {
+  @correction_after(@records.partition_point(leap => leap.occurrence <= file_time))
+}
+
 fn LeapSeconds.subtract_correction(self, file_time: Int) -> Instant? {
-  count = @records.partition_point(leap => leap.occurrence <= file_time)
-  file_time.checked_sub(@correction_after(count))
+  file_time.checked_sub(@correction_at(file_time))
 }
 
 fn LeapSeconds.add_correction(self, instant: Instant) -> Int? {

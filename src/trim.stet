@@ -1,5 +1,6 @@
 // Makes a smaller zone that gives the same answers within a span.
 import ./compare { agree, first_disagreement }
+import ./leap_seconds { LeapSeconds }
 import ./span { Span }
 import ./times { Instant }
 import ./tzif { Contents }
@@ -19,7 +20,7 @@ pub fn trim(original: Contents, years: Span) -> Contents {
     }
   }
 
-  span = with_local_times(years, original.zone)
+  span = with_storable_ends(with_local_times(years, original.zone), original.leaps)
   var zone = cut(original.zone, span, earliest_handover(original))
   if span.first > Int.min_value() { zone = zone.anchored(span.first) }
   Contents { zone, leaps: original.leaps }
@@ -51,6 +52,15 @@ fn with_local_times(span: Span, zone: Zone) -> Span {
   }
 
   Span { first: span.first.saturating_sub(east), last: span.last.saturating_add(west) }
+}
+
+// A transition may be added at the span's first second, or just after its last, so those have to
+// exist.
+fn with_storable_ends(span: Span, leaps: LeapSeconds) -> Span {
+  var wider = span
+  if span.first > Int.min_value() and leaps.removes(span.first) { wider.first -= 1 }
+  if span.last < Int.max_value() and leaps.removes(span.last + 1) { wider.last += 1 }
+  wider
 }
 
 fn cut(zone: Zone, span: Span, earliest: Instant) -> Zone {

@@ -1,5 +1,6 @@
 import ./convert { instants_showing }
 import ./listing
+import ./odd_samples { OddSample }
 import ./samples { Sample, new_york_bytes, probes }
 import ./span { WholeYear }
 import ./tzif { Layout }
@@ -99,6 +100,36 @@ test "a trimmed file gives the same answers within its span" (
     expect kept.type_at(time) == zone.type_at(time)
     expect instants_showing(kept, time) == instants_showing(zone, time)
   }
+}
+
+test "an odd file gives the same answers once it's trimmed" (
+  sample: OddSample,
+  has_start: Bool,
+  has_end: Bool,
+  layout: Layout,
+) {
+  original = tzif.decode(tzif.encode(sample.contents(), :slim)).contents()
+  years = Span.of_years(if has_start { 2001 } else { none }, if has_end { 2001 } else { none })
+  kept = tzif.decode(tzif.encode(trim(original, years), layout)).contents()
+  expect kept.leaps == original.leaps
+  for time in sample.probes().filter(time => years.has(time)) {
+    expect kept.zone.type_at(time) == original.zone.type_at(time)
+    expect instants_showing(kept.zone, time) == instants_showing(original.zone, time)
+  }
+}
+
+test "a span can start or end on a second that a leap second removes" {
+  original = listing.parse("""
+    initial +00:00 A dst
+    2001-06-01T00:00Z +00:00 B
+    2003-06-01T00:00Z +00:00 C
+    leap 978307200 -1
+    leap 1009843199 -2
+    """)
+
+  kept = tzif.decode(tzif.encode(trim(original, Span.of_years(2001, 2001)), :slim)).contents()
+  expect kept.zone.transitions.map(transition => times.format_utc(transition.at))
+    == ["2000-12-31T23:59:59Z", "2001-06-01T00:00:00Z", "2002-01-01T00:00:01Z"]
 }
 
 test "the rule couldn't stand in for the last transition that's kept" (

@@ -1,3 +1,5 @@
+import ./listing
+import ./odd_samples { OddSample }
 import ./samples { Kind, Sample, at, change, new_york_bytes, probes, us_rule }
 
 // A version 1 file with two transitions, laid out by hand.
@@ -98,6 +100,59 @@ test "a fat file's sections agree wherever 32 bits reach" (sample: Sample, era: 
       expect narrow.type_at(instant) == zone.type_at(instant)
     }
   }
+}
+
+test "odd names, offsets and leap seconds read back, in both sections" (
+  sample: OddSample,
+  layout: Layout,
+) {
+  contents = sample.contents()
+  bytes = encode(contents, layout)
+  file = decode(bytes)
+  expect file.contents() == contents
+  for i, transition in contents.zone.transitions {
+    stored = bytes.load_be64(file.narrow.size + 44 + 8 * i)
+    expect Int.wrap(stored) == sample.file_time(transition.at)
+  }
+
+  for instant in sample.probes() {
+    if layout is :fat and min_narrow_time <= sample.file_time(instant) <= max_narrow_time {
+      expect file.narrow.contents.zone.type_at(instant) == contents.zone.type_at(instant)
+    }
+  }
+}
+
+test "a file with a shared name and a leap second, laid out by hand" {
+  var bytes = concat(["TZif2", [u8(0); 15]])
+  for count in [u32(0), 0, 0, 0, 1, 1] { bytes.put_be32(count) }
+  bytes.extend(concat([[u8(0); 7], "TZif2", [u8(0); 15]]))
+  for count in [u32(0), 0, 1, 2, 2, 5] { bytes.put_be32(count) }
+  for time in [u64(78_796_799), 78_796_801] { bytes.put_be64(time) }
+  bytes.extend([1, 0])
+  bytes.extend([0xFF, 0xFF, 0x6C, 0x02, 0, 0])  // -37,886 seconds
+  bytes.extend([0, 0, 0, 1, 1, 1])
+  bytes.extend("AHST\0")
+  bytes.put_be64(78_796_800)
+  bytes.put_be32(1)
+  bytes.extend("\n\n")
+  contents = listing.parse("""
+    initial -10:31:26 AHST
+    1972-06-30T23:59:59Z +00:00:01 HST dst
+    1972-07-01T00:00:00Z -10:31:26 AHST
+    leap 78796800 1
+    """)
+
+  expect encode(contents, :slim) == bytes
+  expect decode(bytes).contents() == contents
+  expect decode(patched(bytes, 110, [0])) fails leap_seconds.Invalid.no_such_second
+}
+
+test "a fat file can have a leap second at its last 32-bit time, or at a change of its rule" {
+  leap = each("2147483647 1", "978307199 -1")
+  contents = listing.parse("initial +00:00 AAA\nrule AAA0BBB,J365/23:59:59,J180\nleap {leap}")
+  narrow = decode(encode(contents, :fat)).narrow.contents.zone
+  expect "{narrow.type_at(978_307_198)}, {narrow.type_at(978_307_200)}"
+    == "+00:00 AAA, +01:00 BBB dst"
 }
 
 // Python's reader ran off the end of London's file, once it was trimmed to 1942.

@@ -41,16 +41,17 @@ fn narrowed(contents: Contents) -> Contents {
   zone = contents.zone
   leaps =
     LeapSeconds.checked(contents.leaps.records.filter(leap => leap.occurrence <= max_narrow_time))
-  first = leaps.to_utc(min_narrow_time)
-  last = leaps.to_utc(max_narrow_time)
+  first = leaps.to_utc_rounded_down(min_narrow_time)
+  last = leaps.to_utc_rounded_down(max_narrow_time)
 
   // Old readers guess at the time before the first transition, so leave none.
   initial = zone.type_at(first)
   var transitions: List<Transition> = [Transition { at: first, to: initial }]
   var through = zone.steady_through(first)
   while through < last {
-    transitions.push(Transition { at: through + 1, to: zone.type_at(through + 1) })
-    through = zone.steady_through(through + 1)
+    at = if leaps.removes(through + 1) { through + 2 } else { through + 1 }
+    transitions.push(Transition { at, to: zone.type_at(at) })
+    through = zone.steady_through(at)
   }
 
   transitions.dedup_by(transition => transition.to)
