@@ -1,7 +1,7 @@
 import ./convert { instants_showing }
 import ./listing
 import ./odd_samples { OddSample }
-import ./samples { Sample, new_york_bytes, probes }
+import ./samples { Sample, at, new_york_bytes, probes }
 import ./span { WholeYear }
 import ./tzif { Layout }
 
@@ -132,18 +132,65 @@ test "a span can start or end on a second that a leap second removes" {
     == ["2000-12-31T23:59:59Z", "2001-06-01T00:00:00Z", "2002-01-01T00:00:01Z"]
 }
 
-test "the rule couldn't stand in for the last transition that's kept" (
-  sample: Sample,
-  to: NearbyYear?,
-) {
-  zone = sample.zone()
-  years = Span.of_years(1998, to)
-  var transitions =
-    cut(zone, years, earliest: 0).transitions.filter(transition => years.has(transition.at))
-  if zone.rule is none or transitions.pop() is none { return }
-  shorter = Zone.checked(zone.type_at(years.first), transitions, zone.rule) catch :rule_mismatch {
-    return
+// Finds the fewest transitions that would do, by trying the rule after each one in turn.
+fn fewest_transitions(
+  zone: Zone,
+  kept: Span,
+  may_hand_over: fn(Instant) -> Bool,
+) -> List<Transition> {
+  inside = zone.transitions.filter(transition => kept.first < transition.at <= kept.last)
+  for count in 0..inside.size {
+    if zone.rule is none or not may_hand_over(inside[..count].last()?.at else kept.first) {
+      continue
+    }
+
+    shorter = Zone.checked(zone.type_at(kept.first), copy inside[..count], zone.rule) catch _ {
+      continue
+    }
+
+    if first_disagreement(zone, shorter, kept) is none { return inside[..count] }
   }
 
-  expect first_disagreement(zone, shorter, years) is not none
+  inside
+}
+
+test "a trimmed file has just the transitions that it needs" (
+  sample: Sample,
+  from: NearbyYear?,
+  to: NearbyYear?,
+  has_leaps: Bool,
+) {
+  // The transitions start in 2000, or else in 1968, where glibc needs the first few.
+  for years_back in [0, 32] {
+    zone = sample.zone(at("{2000 - years_back}-01-01T00:00Z"))
+    leaps = listing.parse("initial +00:00 UTC\n{if has_leaps { "leap 9 1" } else { "" }}").leaps
+    (first, last) = if span.is_in_order(from, to) { (from, to) } else { (to, from) }
+    years = Span.of_years(first.map(year => year - years_back), last.map(year => year - years_back))
+    offsets = zone.offsets() + [0]
+    kept = Span {
+      first: years.first.saturating_sub(offsets.max() else 0),
+      last: years.last.saturating_sub(offsets.min() else 0),
+    }
+
+    is_read_right = not has_leaps and sample.pattern is :northern | :southern
+    needed = fewest_transitions(
+      zone,
+      kept,
+      instant => sample.pattern is :fixed or (is_read_right and instant >= 0),
+    )
+
+    // Beyond those, it may only have a transition at either edge that changes nothing.
+    var found = copy trim(Contents { zone, leaps }, years).zone.transitions
+    if found.first() == Transition { at: kept.first, to: zone.type_at(kept.first) } {
+      found.remove(0)
+    }
+
+    if found.last() is some(end) and end.at - 1 == kept.last and end.to == zone.type_at(kept.last) {
+      expect needed.size > 0
+        and needed.last() == zone.transitions.last_where(transition => transition.at <= kept.last)
+      _ = found.pop()
+    }
+
+    expect found == needed
+  }
 }
