@@ -18,6 +18,19 @@ pub spec fn Difference.is_true_of(self, a: Zone, b: Zone) -> Bool {
   }
 }
 
+// Whether the zones give this difference's two answers at that instant.
+pub spec fn Difference.holds_at(self, a: Zone, b: Zone, instant: Instant) -> Bool {
+  a.type_at(instant) == @left and b.type_at(instant) == @right
+}
+
+// Whether it's inside the span, and couldn't start any earlier or end any later there.
+pub spec fn Difference.is_whole_within(self, a: Zone, b: Zone, span: Span) -> Bool {
+  span.first <= @span.first
+    and @span.last <= span.last
+    and (@span.first == span.first or not @holds_at(a, b, @span.first - 1))
+    and (@span.last == span.last or not @holds_at(a, b, @span.last + 1))
+}
+
 // Whether the zones agree at each instant from `first` through `last`.
 pub spec fn agree(a: Zone, b: Zone, first: Int, last: Int) -> Bool {
   every instant: Instant {
@@ -64,8 +77,7 @@ proof fn one_cycle_decides(a: Zone, b: Zone, from: Instant) {
 // Returns the first difference in the span. It runs until either zone changes, or the span ends.
 pub fn first_difference(a: Zone, b: Zone, span: Span) -> Difference? {
   claim if result is some(found) {
-    span.has(found.span.first)
-      and span.has(found.span.last)
+    found.is_whole_within(a, b, span)
       and found.is_true_of(a, b)
       and agree(a, b, span.first, found.span.first - 1)
   } else {
@@ -93,19 +105,41 @@ pub data Comparison { differences: List<Difference>, more_from: Instant? }
 // Two closing rules can disagree without end, so this stops after `limit` differences.
 pub fn compare(a: Zone, b: Zone, span: Span, limit: Size) -> Comparison {
   claim every listed in result.differences { listed.is_true_of(a, b) }
+  claim every listed in result.differences { listed.is_whole_within(a, b, span) }
+  claim every i in 1..result.differences.size {
+    result.differences[i - 1].span.last < result.differences[i].span.first
+  }
+
   claim every instant in span.first..=span.last {
     a.type_at(instant) == b.type_at(instant)
       or result.differences.any(listed => listed.span.has(instant))
       or (result.more_from is some(more) and instant >= more)
   }
 
+  claim result.differences.size <= limit
   claim if result.more_from is some(more) {
-    result.differences.size == limit and a.type_at(more) != b.type_at(more)
+    result.differences.size == limit
+      and span.has(more)
+      and a.type_at(more) != b.type_at(more)
+      and every listed in result.differences { listed.span.last < more }
   }
 
   var differences = List<Difference>(), rest = span
   while first_difference(a, b, rest) is some(difference) {
     invariant rest.last == span.last and span.first <= rest.first
+    invariant differences.size <= limit
+    invariant every listed in differences {
+      listed.is_whole_within(a, b, span) and listed.span.last < rest.first
+    }
+
+    invariant if differences.last() is some(previous) {
+      previous.span.last == rest.first - 1
+        and previous.is_true_of(a, b)
+        and not previous.holds_at(a, b, rest.first)
+    } else {
+      rest.first == span.first
+    }
+
     invariant every instant in span.first..rest.first {
       a.type_at(instant) == b.type_at(instant)
         or differences.any(listed => listed.span.has(instant))

@@ -40,7 +40,11 @@ pub fn Zone.checked(
   take rule: Rule?,
 ) -> Zone {
   claim succeeds == (is_in_order(old transitions) and rule_fits(old transitions, old rule))
-  claim if succeeds { result.transitions == old transitions }
+  claim if succeeds {
+    result.initial == old initial
+      and result.transitions == old transitions
+      and result.rule == old rule
+  }
 
   for i in 1..transitions.size {
     if transitions[i].at <= transitions[i - 1].at {
@@ -122,6 +126,15 @@ pub fn Zone.anchored(take self, at: Instant) -> Zone {
   claim every instant in at..=Int.max_value() {
     result.type_at(instant) == (old self).type_at(instant)
   }
+
+  // Earlier answers only change if the zone had nothing but a rule.
+  claim if old @transitions.size > 0 or old @rule is none {
+    every instant: Instant { result.type_at(instant) == (old self).type_at(instant) }
+  }
+
+  claim result.initial == old @initial and result.rule == old @rule
+  claim result.transitions == old @transitions
+    or result.transitions == [Transition { at, to: (old self).type_at(at) }] + old @transitions
 
   if not @is_often_misread() or @count_through(at) > 0 { return self }
   anchor = Transition { at, to: @type_at(at) }
