@@ -1,4 +1,4 @@
-import ./calendar { start_of_year }
+import ./calendar { Date, start_of_year }
 import ./times { Instant }
 
 // A stretch of time that includes both of its ends, so that it can reach the last 64-bit instant.
@@ -10,12 +10,20 @@ pub type WholeYear = Int where -292_000_000_000 <= it <= 292_000_000_000
 // Returns these years in UTC, including both. A missing year leaves that end open.
 pub fn Span.of_years(from: WholeYear?, to: WholeYear?) -> Span {
   require is_in_order(from, to)
+  claim never panics
+  claim every instant: Instant {
+    result.has(instant)
+      == ((from else year_of(instant)) <= year_of(instant) <= (to else year_of(instant)))
+  }
 
   Span {
     first: if from is some(year) { start_of_year(year) } else { Int.min_value() },
     last: if to is some(year) { start_of_year(year + 1) - 1 } else { Int.max_value() },
   }
 }
+
+// The year of an instant's date in UTC.
+spec fn year_of(instant: Instant) -> Int { Date.from_day_number(instant.floor_div(86_400)).year }
 
 pub fn is_in_order(from: WholeYear?, to: WholeYear?) -> Bool {
   not (from is some(first) and to is some(last) and first > last)
