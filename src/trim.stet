@@ -2,7 +2,7 @@
 import ./compare { agree, first_disagreement }
 import ./leap_seconds { LeapSeconds }
 import ./span { Span }
-import ./times { Instant }
+import ./times { Instant, Offset }
 import ./tzif { Contents }
 import ./zone { Transition, Zone }
 
@@ -20,14 +20,68 @@ pub fn trim(original: Contents, years: Span) -> Contents {
     }
   }
 
-  span = with_storable_ends(with_local_times(years, original.zone), original.leaps)
+  // Nor does any other instant come to show a time in these years.
+  claim every instant: Instant {
+    if years.first <= instant + result.zone.type_at(instant).offset <= years.last {
+      result.zone.type_at(instant) == original.zone.type_at(instant)
+    }
+  }
+
+  claim result.leaps == original.leaps
+  claim result.zone.rule is none or result.zone.rule == original.zone.rule
+  claim has_only_needed_transitions(result.zone, original, kept_span(original, years))
+
+  span = kept_span(original, years)
+  prove every instant: Instant {
+    original.zone.mentions(original.zone.type_at(instant).offset)
+  }
+
   var zone = cut(original.zone, span, earliest_handover(original))
   if span.first > Int.min_value() { zone = zone.anchored(span.first) }
   Contents { zone, leaps: original.leaps }
 }
 
-// Returns the instant from which the rule may stand in for transitions. glibc misses a rule's
-// daylight-saving time before 1970, and starts and ends it early in a file with leap seconds.
+// Apart from a marker at either edge, each transition is one of the original's in the span, and the
+// rule couldn't have taken over before it.
+spec fn has_only_needed_transitions(trimmed: Zone, original: Contents, span: Span) -> Bool {
+  every kept in trimmed.transitions {
+    is_marker = kept.at == span.first or (kept.at == span.last + 1 and trimmed.rule is none)
+    is_replaceable = any from in span.first..kept.at {
+      readers_trust_rule(original, from) and rule_can_take_over(original.zone, span, from)
+    }
+
+    is_marker or (span.has(kept.at) and original.zone.transitions.has(kept) and not is_replaceable)
+  }
+}
+
+// A rule applies from a file's last transition on, or throughout if it has none.
+spec fn rule_can_take_over(zone: Zone, span: Span, from: Instant) -> Bool {
+  (from == span.first or any transition in zone.transitions { transition.at == from })
+    and zone.rule is some(rule)
+    and every instant in from..=span.last { zone.type_at(instant) == rule.type_at(instant) }
+}
+
+spec fn readers_trust_rule(contents: Contents, from: Instant) -> Bool {
+  contents.zone.rule is some(rule)
+    and (not rule.has_daylight()
+      or (from >= 0 and rule.is_portable and contents.leaps.records.size == 0))
+}
+
+// Returns the years, with no more to spare than an offset of the zone's and a leap second.
+fn kept_span(original: Contents, years: Span) -> Span {
+  claim years.first - result.first <= 1 or any offset: Offset {
+    original.zone.mentions(offset) and years.first - result.first <= offset + 1
+  }
+
+  claim result.last - years.last <= 1 or any offset: Offset {
+    original.zone.mentions(offset) and result.last - years.last <= 1 - offset
+  }
+
+  with_storable_ends(with_local_times(years, original.zone), original.leaps)
+}
+
+// Returns the instant from which the rule may stand in for transitions. Other readers can get a
+// rule's daylight-saving time wrong, in the cases that README.md lists.
 fn earliest_handover(contents: Contents) -> Instant {
   rule = contents.zone.rule else return Int.min_value()
   if not rule.has_daylight() { return Int.min_value() }
@@ -39,13 +93,19 @@ fn earliest_handover(contents: Contents) -> Instant {
 fn with_local_times(span: Span, zone: Zone) -> Span {
   claim result.has(span.first) and result.has(span.last)
   claim every instant: Instant {
-    if span.first <= instant + zone.type_at(instant).offset <= span.last { result.has(instant) }
+    every offset: Offset {
+      if zone.mentions(offset) and span.first <= instant + offset <= span.last {
+        result.has(instant)
+      }
+    }
   }
 
   var east = 0, west = 0
   offsets = zone.offsets()
   for done, offset in offsets {
     invariant every seen in offsets[..done] { -west <= seen <= east }
+    invariant east >= 0 and (east == 0 or offsets.has(east))
+    invariant west >= 0 and (west == 0 or any seen in offsets { seen == -west })
 
     east = max(east, offset)
     west = max(west, -offset)
@@ -65,6 +125,15 @@ fn with_storable_ends(span: Span, leaps: LeapSeconds) -> Span {
 
 fn cut(zone: Zone, span: Span, earliest: Instant) -> Zone {
   claim agree(zone, result, span.first, span.last)
+  claim every instant: Instant { zone.mentions(result.type_at(instant).offset) }
+  claim zone.mentions(result.initial.offset)
+  claim result.rule is none or result.rule == zone.rule
+  claim every kept in result.transitions {
+    (kept.at == span.last + 1 and result.rule is none)
+      or (span.has(kept.at) and zone.transitions.has(kept) and every from in span.first..kept.at {
+        not (from >= earliest and rule_can_take_over(zone, span, from))
+      })
+  }
 
   initial = zone.type_at(span.first)
   start = zone.count_through(span.first)
@@ -97,6 +166,12 @@ fn handover(zone: Zone, span: Span, earliest: Instant) -> Int? {
     zone.rule is none or zone.count_through(span.last) < zone.transitions.size
   }
 
+  claim every from in span.first..=span.last {
+    if from >= earliest and rule_can_take_over(zone, span, from) {
+      result is some(count) and count <= zone.count_through(from)
+    }
+  }
+
   rule_alone = Zone { initial: zone.initial, transitions: [], rule: try zone.rule }
   start = zone.count_through(span.first)
   var fewest: Int? = none, last = span.last
@@ -111,6 +186,14 @@ fn handover(zone: Zone, span: Span, earliest: Instant) -> Int? {
     }
 
     first = if count == start { span.first } else { zone.transitions[count - 1].at }
+    prove every from in span.first..=span.last {
+      if rule_can_take_over(zone, span, from) and zone.count_through(from) <= count {
+        from <= first
+      }
+    }
+
+    prove last <= span.last
+    prove every instant: Instant { rule_alone.type_at(instant) == zone.rule?.type_at(instant) }
     if count < zone.transitions.size and first < earliest { break }
     if first_disagreement(zone, rule_alone, Span { first, last }) is not none { break }
     fewest = count

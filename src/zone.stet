@@ -97,9 +97,16 @@ pub proof fn repeats_once_settled(zone: Zone, one: Instant, other: Instant) {
   claim zone.type_at(one) == zone.type_at(other)
 }
 
+pub spec fn Zone.mentions(self, offset: Offset) -> Bool {
+  offset == @initial.offset
+    or (any transition in @transitions { transition.to.offset == offset })
+    or (@rule is some(rule) and rule.offsets().has(offset))
+}
+
 // Lists every offset that the zone mentions, with repeats.
 pub fn Zone.offsets(self) -> List<Offset> {
   claim every instant: Instant { result.has(@type_at(instant).offset) }
+  claim every offset: Offset { result.has(offset) == @mentions(offset) }
 
   var offsets = @transitions.map(transition => transition.to.offset)
   offsets.push(@initial.offset)
