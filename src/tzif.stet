@@ -1,6 +1,6 @@
 // The TZif format (RFC 9636). A file has a section with 32-bit times. From version 2 on, that's
 // followed by a section with 64-bit times, and then by the closing rule.
-part tzif_reader, tzif_writer
+part tzif_block, tzif_reader, tzif_writer
 
 import cursor { Cursor }
 import ./leap_seconds { Leap, LeapSeconds }
@@ -8,14 +8,6 @@ import ./rule { Rule }
 import ./time_type { TimeType }
 import ./times { Instant, Offset }
 import ./zone { Transition, Zone }
-
-const magic = "TZif"
-const reserved_bytes = 15
-
-table Width | bytes: Int {
-  narrow    | 4
-  wide      | 8
-}
 
 // All that a file says about time.
 pub data Contents { zone: Zone, leaps: LeapSeconds = LeapSeconds.empty() }

@@ -34,76 +34,43 @@ fn read_file(edit input: Cursor) -> File {
   File { narrow, wide }
 }
 
-const type_record_bytes = 6
-
-// A list only grows as its bytes are read, so a false count can't use up memory.
 fn read_section(edit input: Cursor, width: Width) -> Section {
   start = input.position()
-  version = read_version(edit input)
-  counts = read_counts(edit input)
-  var file_times = List<Int>()
-  for _ in 0..counts.transitions { file_times.push(read_time(edit input, width)) }
-  type_indexes = input.bytes(counts.transitions)
-  types = read_types(edit input, counts)
-  leaps = read_leaps(edit input, counts.leaps, width)
-  skip_flags(edit input, counts)
+  block = read_block(edit input, width)
   size = input.position() - start
   rule = if width is :wide { read_footer(edit input) } else { none }
+  Section { version: block.version, size, counts: block.counts(), contents: block.contents(rule) }
+}
 
+fn Block.contents(self, take rule: Rule?) -> Contents {
+  types = @time_types()
+  leaps = LeapSeconds.checked(@leaps)
+  if not @has_valid_flags() { fail Damage.bad_flags }
   initial = types.first() else fail Damage.no_types
   var transitions = List<Transition>()
-  for i, file_time in file_times {
-    to = types.get(type_indexes[i]) else fail Damage.bad_type_index
+  for i, file_time in @times {
+    to = types.get(@type_indexes[i]) else fail Damage.bad_type_index
     transitions.push(Transition { at: leaps.to_utc(file_time), to })
   }
 
-  zone = Zone.checked(initial, transitions, rule)
-  Section { version, size, counts, contents: Contents { zone, leaps } }
+  Contents { zone: Zone.checked(initial, transitions, rule), leaps }
 }
 
-fn read_version(edit input: Cursor) -> Int {
-  if input.bytes(magic.size) != magic.bytes { fail Damage.not_tzif }
-  byte = input.u8()
-  _ = input.bytes(reserved_bytes)
-  match byte {
-    0 => 1
-    '2'..='4' => Int(byte - '0')
-    else => fail Damage.unknown_version
-  }
-}
-
-fn read_counts(edit input: Cursor) -> Counts {
-  Counts {
-    ut_flags: input.be32(),
-    standard_flags: input.be32(),
-    leaps: input.be32(),
-    transitions: input.be32(),
-    types: input.be32(),
-    abbreviation_bytes: input.be32(),
-  }
-}
-
-fn read_time(edit input: Cursor, width: Width) -> Int {
-  match width {
-    :narrow => i32.wrap(input.be32())
-    :wide => Int.wrap(input.be64())
-  }
-}
-
-fn read_types(edit input: Cursor, counts: Counts) -> List<TimeType> {
-  var records = cursor.new(input.bytes(counts.types * type_record_bytes))
-  names = input.bytes(counts.abbreviation_bytes)
+fn Block.time_types(self) -> List<TimeType> {
   var types = List<TimeType>(), abbreviations = Map<u8, Frozen<List<u8>>>()
-  while not records.is_at_end() {
-    offset = Offset.of(i32.wrap(records.be32())) else fail Damage.bad_type
-    dst_flag = records.u8()
-    if dst_flag > 1 { fail Damage.bad_type }
-    start = records.u8()
+  for record in @types {
+    offset = Offset.of(record.offset) else fail Damage.bad_type
+    if record.dst_flag > 1 { fail Damage.bad_type }
+    start = record.name_start
     if not abbreviations.has(start) {
-      abbreviations[start] = Frozen.of(abbreviation_at(names, start))
+      abbreviations[start] = Frozen.of(abbreviation_at(@names, start))
     }
 
-    types.push(TimeType { offset, abbreviation: abbreviations[start], is_dst: dst_flag == 1 })
+    types.push(TimeType {
+      offset,
+      abbreviation: abbreviations[start],
+      is_dst: record.dst_flag == 1,
+    })
   }
 
   types
@@ -115,28 +82,15 @@ fn abbreviation_at(names: [u8], start: Int) -> List<u8> {
   abbreviation
 }
 
-fn read_leaps(edit input: Cursor, count: Int, width: Width) -> LeapSeconds {
-  var records = List<Leap>()
-  for _ in 0..count {
-    occurrence = read_time(edit input, width)
-    records.push(Leap { occurrence, correction: i32.wrap(input.be32()) })
-  }
-
-  LeapSeconds.checked(records)
-}
-
 // The indicators say how the zone's source wrote its times, and don't affect any conversion.
-fn skip_flags(edit input: Cursor, counts: Counts) {
-  standard = read_flags(edit input, counts.standard_flags, counts.types)
-  for i, is_ut in read_flags(edit input, counts.ut_flags, counts.types) {
-    if is_ut and standard.get(i) != true { fail Damage.bad_flags }
-  }
+fn Block.has_valid_flags(self) -> Bool {
+  are_flags(@standard_flags, @types.size)
+    and are_flags(@ut_flags, @types.size)
+    and every i, is_ut in @ut_flags { is_ut == 0 or @standard_flags.get(i) == 1 }
 }
 
-fn read_flags(edit input: Cursor, count: Int, type_count: Int) -> List<Bool> {
-  flags = input.bytes(count)
-  if (count != 0 and count != type_count) or flags.any(flag => flag > 1) { fail Damage.bad_flags }
-  flags.map(flag => flag == 1)
+fn are_flags(flags: [u8], type_count: Int) -> Bool {
+  (flags.size == 0 or flags.size == type_count) and flags.all(flag => flag <= 1)
 }
 
 fn read_footer(edit input: Cursor) -> Rule? {

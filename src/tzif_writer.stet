@@ -21,16 +21,16 @@ pub fn encode(contents: Contents, layout: Layout) -> List<u8> {
   }
 
   var out = List<u8>()
-  write_section(edit out, narrow, version, :narrow)
-  write_section(edit out, contents, version, :wide)
+  write_block(edit out, Block.of(narrow, version), :narrow)
+  write_block(edit out, Block.of(contents, version), :wide)
   out.extend("\n{contents.zone.rule?.text else ""}\n")
   out
 }
 
 // Returns the lowest version that has a 64-bit section and can hold these contents.
-fn version_for(contents: Contents) -> u8 {
-  if contents.leaps.needs_version_4() { return '4' }
-  if contents.zone.rule is some(rule) and rule.is_extended { '3' } else { '2' }
+fn version_for(contents: Contents) -> Version {
+  if contents.leaps.needs_version_4() { return 4 }
+  if contents.zone.rule is some(rule) and rule.is_extended { 3 } else { 2 }
 }
 
 const min_narrow_time = -(1 << 31)
@@ -58,36 +58,28 @@ fn narrowed(contents: Contents) -> Contents {
   Contents { zone: Zone { initial, transitions, rule: none }, leaps }
 }
 
-fn write_section(edit out: List<u8>, contents: Contents, version: u8, width: Width) {
-  zone = contents.zone
-  leaps = contents.leaps
-  var table = TypeTable {}, type_indexes = List<u8>()
-  _ = table.index_of(zone.initial)  // The initial type has to be number 0.
-  for transition in zone.transitions { type_indexes.push(table.index_of(transition.to)) }
-  if needs_last_record(zone.transitions)
-      and Int(type_indexes[type_indexes.size - 1]) + 1 < table.size() < max_types {
-    type_indexes[type_indexes.size - 1] = table.add(zone.transitions[type_indexes.size - 1].to)
+// The UT/local and standard/wall indicators are left out.
+fn Block.of(contents: Contents, version: Version) -> Block {
+  transitions = contents.zone.transitions
+  var table = TypeTable {}, type_indexes = List<u8>(), file_times = List<Int>()
+  _ = table.index_of(contents.zone.initial)  // The initial type has to be number 0.
+  for transition in transitions {
+    type_indexes.push(table.index_of(transition.to))
+    file_times.push(contents.leaps.to_file_time(transition.at))
   }
 
-  out.extend(magic)
-  out.push(version)
-  out.grow_by(reserved_bytes, 0)
-
-  // The two zeros leave out the UT/local and standard/wall indicators.
-  for count in [0, 0, leaps.records.size, type_indexes.size, table.size(), table.names.size] {
-    out.put_be32(u32.of(count) else fail TooLarge.count)
+  last = transitions.size - 1
+  if needs_last_record(transitions) and Int(type_indexes[last]) + 1 < table.types.size < max_types {
+    type_indexes[last] = table.add(transitions[last].to)
   }
 
-  for transition in zone.transitions {
-    write_time(edit out, leaps.to_file_time(transition.at), width)
-  }
-
-  out.extend(type_indexes)
-  out.extend(table.records)
-  out.extend(table.names)
-  for leap in leaps.records {
-    write_time(edit out, leap.occurrence, width)
-    out.put_be32(u32.wrap(leap.correction))
+  Block {
+    version,
+    times: file_times,
+    type_indexes,
+    types: table.types,
+    names: table.names,
+    leaps: contents.leaps.records,
   }
 }
 
@@ -102,19 +94,14 @@ fn needs_last_record(transitions: [Transition]) -> Bool {
   }
 }
 
-fn write_time(edit out: List<u8>, time: Int, width: Width) {
-  match width {
-    :narrow => out.put_be32(u32.wrap(i32(time)))
-    :wide => out.put_be64(u64.wrap(time))
-  }
-}
-
 const max_types = 256
 
 // The types that a section uses and their abbreviations, as they're stored.
-type TypeTable { indexes: Map<TimeType, u8> = Map(), records: List<u8> = [], names: List<u8> = [] }
-
-fn TypeTable.size(self) -> Int { @records.size / type_record_bytes }
+type TypeTable {
+  indexes: Map<TimeType, u8> = Map(),
+  types: List<TypeRecord> = [],
+  names: List<u8> = [],
+}
 
 // Adds the type if it's new.
 fn TypeTable.index_of(edit self, time_type: TimeType) -> u8 {
@@ -122,12 +109,11 @@ fn TypeTable.index_of(edit self, time_type: TimeType) -> u8 {
 }
 
 fn TypeTable.add(edit self, time_type: TimeType) -> u8 {
-  index = u8.of(@size()) else fail TooLarge.types
+  index = u8.of(@types.size) else fail TooLarge.types
   name_start = @start_of(time_type.abbreviation.value)
   @indexes[time_type] = index
-  @records.put_be32(u32.wrap(time_type.offset))
-  @records.push(if time_type.is_dst { 1 } else { 0 })
-  @records.push(name_start)
+  dst_flag: u8 = if time_type.is_dst { 1 } else { 0 }
+  @types.push(TypeRecord { offset: i32(time_type.offset), dst_flag, name_start })
   index
 }
 
