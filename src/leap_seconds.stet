@@ -6,6 +6,16 @@ import ./times { Instant }
 pub data Leap { occurrence: Int, correction: i32 }
 
 pub type LeapSeconds { pub readonly records: List<Leap> }
+  claim are_valid(@records)
+
+// Each correction differs from the last by one, but a final record may repeat it, as an expiry.
+spec fn are_valid(records: [Leap]) -> Bool {
+  (every leap in records { leap.occurrence >= 0 }) and every i in 1..records.size {
+    step = records[i].correction - records[i - 1].correction
+    records[i - 1].occurrence < records[i].occurrence
+      and (step == 1 or step == -1 or (step == 0 and i == records.size - 1))
+  }
+}
 
 pub table Invalid | message: Str {
   out_of_order    | "the leap seconds are out of order, or before 1970"
@@ -20,6 +30,9 @@ pub Invalid is Shown {
 pub fn LeapSeconds.empty() -> LeapSeconds { LeapSeconds { records: [] } }
 
 pub fn LeapSeconds.checked(take records: List<Leap>) -> LeapSeconds {
+  claim succeeds == are_valid(old records)
+  claim if succeeds { result.records == old records }
+
   if records.any(leap => leap.occurrence < 0) { fail Invalid.out_of_order }
   for i in 1..records.size {
     if records[i].occurrence <= records[i - 1].occurrence { fail Invalid.out_of_order }
@@ -45,7 +58,17 @@ fn LeapSeconds.correction_after(self, count: Int) -> Int {
   Int(first.correction) - Int(first.correction).sign()
 }
 
+// Whether a file with these leap seconds gives this instant as that time.
+pub spec fn LeapSeconds.stores(self, instant: Instant, file_time: Int) -> Bool {
+  @subtract_correction(file_time) == instant and @add_correction(instant) == file_time
+}
+
 pub fn LeapSeconds.to_utc(self, file_time: Int) -> Instant {
+  claim if succeeds { @stores(result, file_time) }
+  claim every instant: Instant {
+    if @stores(instant, file_time) { succeeds and result == instant }
+  }
+
   if @subtract_correction(file_time) is some(instant) and @add_correction(instant) == file_time {
     return instant
   }
@@ -64,6 +87,8 @@ pub fn LeapSeconds.removes(self, instant: Instant) -> Bool {
 }
 
 pub fn LeapSeconds.to_file_time(self, instant: Instant) -> Int {
+  claim if succeeds { @stores(instant, result) }
+
   if @add_correction(instant) is some(file_time) and @subtract_correction(file_time) == instant {
     return file_time
   }
@@ -72,6 +97,14 @@ pub fn LeapSeconds.to_file_time(self, instant: Instant) -> Int {
 }
 
 fn LeapSeconds.correction_at(self, file_time: Int) -> Int {
+  claim if @records.size == 0 { result == 0 }
+  claim every i, leap in @records {
+    if leap.occurrence <= file_time
+        and (i == @records.size - 1 or file_time < @records[i + 1].occurrence) {
+      result == leap.correction
+    }
+  }
+
   @correction_after(@records.partition_point(leap => leap.occurrence <= file_time))
 }
 

@@ -29,3 +29,41 @@ pub data File { narrow: Section, wide: Section? }
 pub fn File.contents(self) -> read Contents {
   if @wide is some(wide) { wide.contents } else { @narrow.contents }
 }
+
+// ## What a section's fields mean, as RFC 9636 has it
+
+spec fn Block.says(self, contents: Contents) -> Bool {
+  transitions = contents.zone.transitions
+  @leaps == contents.leaps.records
+    and has_type(@types, @names, 0, contents.zone.initial)
+    and @times.size == transitions.size
+    and every i, transition in transitions {
+      contents.leaps.stores(transition.at, @times[i])
+        and has_type(@types, @names, @type_indexes[i], transition.to)
+    }
+}
+
+spec fn has_type(types: [TypeRecord], names: [u8], index: Int, time_type: TimeType) -> Bool {
+  0 <= index < types.size
+    and types[index].offset == time_type.offset
+    and types[index].dst_flag == (if time_type.is_dst { 1 } else { 0 })
+    and has_name(names, types[index].name_start, time_type.abbreviation.value)
+}
+
+// A name runs from its start to the next zero byte.
+spec fn has_name(names: [u8], start: Int, name: [u8]) -> Bool {
+  0 <= start
+    and start + name.size < names.size
+    and names[start..start + name.size] == name
+    and names[start + name.size] == 0
+    and not name.has(0)
+}
+
+// Even a type that no transition uses has to be valid.
+spec fn are_valid_types(types: [TypeRecord], names: [u8]) -> Bool {
+  every record in types {
+    record.offset != -(1 << 31)
+      and record.dst_flag <= 1
+      and any end in Int(record.name_start)..names.size { names[end] == 0 }
+  }
+}

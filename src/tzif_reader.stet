@@ -43,12 +43,32 @@ fn read_section(edit input: Cursor, width: Width) -> Section {
 }
 
 fn Block.contents(self, take rule: Rule?) -> Contents {
+  claim if succeeds { @says(result) and result.zone.rule == old rule }
+  claim every contents: Contents {
+    if @says(contents)
+        and contents.zone.rule == old rule
+        and are_valid_types(@types, @names)
+        and @has_valid_flags() {
+      succeeds and result == contents
+    }
+  }
+
   types = @time_types()
   leaps = LeapSeconds.checked(@leaps)
   if not @has_valid_flags() { fail Damage.bad_flags }
   initial = types.first() else fail Damage.no_types
   var transitions = List<Transition>()
   for i, file_time in @times {
+    invariant transitions.size == i
+    invariant every done, transition in transitions {
+      leaps.stores(transition.at, @times[done])
+        and has_type(@types, @names, @type_indexes[done], transition.to)
+    }
+
+    invariant every contents: Contents {
+      if @says(contents) { transitions == contents.zone.transitions[..i] }
+    }
+
     to = types.get(@type_indexes[i]) else fail Damage.bad_type_index
     transitions.push(Transition { at: leaps.to_utc(file_time), to })
   }
@@ -57,8 +77,26 @@ fn Block.contents(self, take rule: Rule?) -> Contents {
 }
 
 fn Block.time_types(self) -> List<TimeType> {
+  claim succeeds == are_valid_types(@types, @names)
+  claim if succeeds {
+    result.size == @types.size
+      and every i, time_type in result { has_type(@types, @names, i, time_type) }
+  }
+
+  claim if succeeds {
+    every i in 0..result.size {
+      every other: TimeType {
+        if has_type(@types, @names, i, other) { other == result[i] }
+      }
+    }
+  }
+
   var types = List<TimeType>(), abbreviations = Map<u8, Frozen<List<u8>>>()
-  for record in @types {
+  for done, record in @types {
+    invariant types.size == done and are_valid_types(@types[..done], @names)
+    invariant every i, time_type in types { has_type(@types, @names, i, time_type) }
+    invariant every start, name in abbreviations { has_name(@names, start, name.value) }
+
     offset = Offset.of(record.offset) else fail Damage.bad_type
     if record.dst_flag > 1 { fail Damage.bad_type }
     start = record.name_start
@@ -77,6 +115,9 @@ fn Block.time_types(self) -> List<TimeType> {
 }
 
 fn abbreviation_at(names: [u8], start: Int) -> List<u8> {
+  claim succeeds == (start >= 0 and any end in start..names.size { names[end] == 0 })
+  claim if succeeds { has_name(names, start, result) }
+
   rest = names.slice(start, names.size) else fail Damage.bad_abbreviation
   (abbreviation, some(_)) = rest.cut(0) else fail Damage.bad_abbreviation
   abbreviation

@@ -60,10 +60,22 @@ fn narrowed(contents: Contents) -> Contents {
 
 // The UT/local and standard/wall indicators are left out.
 fn Block.of(contents: Contents, version: Version) -> Block {
+  claim if succeeds { result.says(contents) and result.version == version }
+  claim if succeeds {
+    are_valid_types(result.types, result.names) and result.has_valid_flags()
+  }
+
   transitions = contents.zone.transitions
   var table = TypeTable {}, type_indexes = List<u8>(), file_times = List<Int>()
   _ = table.index_of(contents.zone.initial)  // The initial type has to be number 0.
-  for transition in transitions {
+  for done, transition in transitions {
+    invariant table.has(0, contents.zone.initial)
+    invariant type_indexes.size == done and file_times.size == done
+    invariant every i in 0..done {
+      table.has(type_indexes[i], transitions[i].to)
+        and contents.leaps.stores(transitions[i].at, file_times[i])
+    }
+
     type_indexes.push(table.index_of(transition.to))
     file_times.push(contents.leaps.to_file_time(transition.at))
   }
@@ -102,15 +114,33 @@ type TypeTable {
   types: List<TypeRecord> = [],
   names: List<u8> = [],
 }
+  claim are_valid_types(@types, @names)
+  claim every time_type, index in @indexes { has_type(@types, @names, index, time_type) }
+
+spec fn TypeTable.has(self, index: Int, time_type: TimeType) -> Bool {
+  has_type(@types, @names, index, time_type)
+}
+
+spec fn TypeTable.extends(self, earlier: TypeTable) -> Bool {
+  earlier.types.is_prefix_of(@types) and earlier.names.is_prefix_of(@names)
+}
 
 // Adds the type if it's new.
 fn TypeTable.index_of(edit self, time_type: TimeType) -> u8 {
+  claim if succeeds {
+    @has(result, time_type) and @extends(old self) and (old @types.size > 0 or result == 0)
+  }
+
   @indexes.get(time_type) else @add(time_type)
 }
 
 fn TypeTable.add(edit self, time_type: TimeType) -> u8 {
+  claim if succeeds {
+    @has(result, time_type) and @extends(old self) and result == old @types.size
+  }
+
   index = u8.of(@types.size) else fail TooLarge.types
-  name_start = @start_of(time_type.abbreviation.value)
+  name_start = add_name(edit @names, time_type.abbreviation.value)
   @indexes[time_type] = index
   dst_flag: u8 = if time_type.is_dst { 1 } else { 0 }
   @types.push(TypeRecord { offset: i32(time_type.offset), dst_flag, name_start })
@@ -118,9 +148,13 @@ fn TypeTable.add(edit self, time_type: TimeType) -> u8 {
 }
 
 // Adds the abbreviation, unless it's there already, perhaps as the end of a longer one.
-fn TypeTable.start_of(edit self, abbreviation: [u8]) -> u8 {
+fn add_name(edit names: List<u8>, abbreviation: [u8]) -> u8 {
+  require not abbreviation.has(0)
+  claim (old names).is_prefix_of(names)
+  claim if succeeds { has_name(names, result, abbreviation) }
+
   name = concat([abbreviation, [0]])
-  start = @names.find_bytes(name) else @names.size
-  if start == @names.size { @names.extend(name) }
+  start = names.find_bytes(name) else names.size
+  if start == names.size { names.extend(name) }
   u8.of(start) else fail TooLarge.abbreviations
 }
