@@ -56,10 +56,33 @@ pub Malformed is Shown {
 }
 
 pub fn Rule.parse(text: Str) -> Rule {
+  claim never panics
+  claim terminates
+  claim if succeeds {
+    result.text == text and text.size > 0 and not text.bytes.has('\n')
+  }
+
   read_rule(text) catch e { fail Malformed { column: e.column, message: e.message } }
 }
 
+// Whether its text is one line, which parses to this same rule.
+pub spec fn Rule.reads_back(self) -> Bool {
+  @text.size > 0
+    and not @text.bytes.has('\n')
+    and Rule.parse(@text) returns parsed
+    and parsed == self
+}
+
+// Parsing is the only way to get a rule.
+pub proof fn every_rule_reads_back(text: Str) {
+  claim if Rule.parse(text) returns rule { rule.reads_back() }
+}
+
 fn read_rule(text: Str) -> Rule {
+  claim if succeeds {
+    result.text == text and text.size > 0 and not text.bytes.has('\n')
+  }
+
   var scanner = scan.new(text)
   standard_name = read_abbreviation(edit scanner)
   standard = TimeType(read_offset(edit scanner), standard_name)
@@ -83,7 +106,13 @@ fn read_rule(text: Str) -> Rule {
   }
 }
 
+spec fn stays_on_its_line(before: Scanner, after: Scanner) -> Bool {
+  if before.rest.bytes.has('\n') { after.rest.bytes.has('\n') } else { true }
+}
+
 fn read_abbreviation(edit scanner: Scanner) -> Text {
+  claim if succeeds { stays_on_its_line(old scanner, scanner) }
+
   is_quoted = scanner.eat("<")
   name = scanner.eat_while(if is_quoted { time_type.portable_bytes } else { letters })
   if name.size < 3 {
@@ -98,6 +127,8 @@ fn read_abbreviation(edit scanner: Scanner) -> Text {
 fn read_offset(edit scanner: Scanner) -> Int { -read_time(edit scanner, max_offset_hours) }
 
 fn read_change(edit scanner: Scanner, before: TimeType) -> Change {
+  claim if succeeds { stays_on_its_line(old scanner, scanner) }
+
   if not scanner.eat(",") {
     fail scanner.error("expected a comma and the day that clocks change")
   }
@@ -113,6 +144,8 @@ fn read_change(edit scanner: Scanner, before: TimeType) -> Change {
 }
 
 fn read_day(edit scanner: Scanner) -> Day {
+  claim if succeeds { stays_on_its_line(old scanner, scanner) }
+
   if scanner.eat("J") { return :julian(read_number(edit scanner, "a day", 1, 365)) }
   if not scanner.eat("M") {
     return :zero_based(read_number(edit scanner, "a day", 0, 365))
@@ -127,6 +160,8 @@ fn read_day(edit scanner: Scanner) -> Day {
 
 // Reads [+-]h[:mm[:ss]] as seconds.
 fn read_time(edit scanner: Scanner, max_hours: Int) -> Int {
+  claim if succeeds { stays_on_its_line(old scanner, scanner) }
+
   is_negative = not scanner.eat("+") and scanner.eat("-")
   var seconds = read_number(edit scanner, "hours", 0, max_hours) * seconds_per_hour
   if scanner.eat(":") {
@@ -138,6 +173,8 @@ fn read_time(edit scanner: Scanner, max_hours: Int) -> Int {
 }
 
 fn read_number(edit scanner: Scanner, what: Str, low: Int, high: Int) -> Int {
+  claim if succeeds { stays_on_its_line(old scanner, scanner) }
+
   start = scanner.offset()
   if scanner.eat_while(digits).to_int() is some(number) and low <= number <= high { return number }
   fail scanner.error_at(start, "expected {what} from {low} to {high}")

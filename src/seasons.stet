@@ -1,14 +1,22 @@
 // When a yearly rule puts daylight-saving time in effect.
-import ./calendar { Date, Month, seconds_per_cycle, seconds_per_day }
+import ./calendar { Date, Month, new_years_day, seconds_per_cycle, seconds_per_day }
 import ./times { Instant, Offset }
 
 // The ways in which a POSIX TZ string names a day of the year.
 pub type Day =
-  | julian(Int)                                 // Jn: from 1, never counting February 29
-  | zero_based(Int)                             // n: from 0, counting February 29
-  | weekday_of(Month, week: Int, weekday: Int)  // Mm.w.d: week 5 is the last, and Sunday is 0
+  | julian(JulianDay)                 // Jn: never counting February 29
+  | zero_based(ZeroBasedDay)          // n: counting February 29
+  | weekday_of(Month, Week, Weekday)  // Mm.w.d: week 5 is the last, and Sunday is 0
+
+pub type JulianDay = Int where 1 <= it <= 365
+pub type ZeroBasedDay = Int where 0 <= it <= 365
+pub type Week = Int where 1 <= it <= 5
+pub type Weekday = Int where 0 <= it <= 6
+pub type ChangeTime = Int where -7 * seconds_per_day < it < 7 * seconds_per_day
 
 fn Day.number_in(self, year: Int) -> Int {
+  claim new_years_day(year) <= result <= new_years_day(year) + 365
+
   new_year = Date { year, month: 1, day: 1 }.day_number()
   match self {
     :julian(n) => new_year + if n >= 60 and calendar.is_leap_year(year) { n } else { n - 1 }
@@ -22,7 +30,7 @@ fn Day.number_in(self, year: Int) -> Int {
 }
 
 // A yearly change of the clocks, `time` seconds after the day starts on clocks set to `offset`.
-pub data Change { day: Day, time: Int, offset: Offset }
+pub data Change { day: Day, time: ChangeTime, offset: Offset }
 
 fn Change.instant_in(self, year: Int) -> Instant {
   @day.number_in(year) * seconds_per_day + @time - @offset
@@ -55,10 +63,16 @@ pub type Seasons { switches: List<Instant> }
   where every i in 1..switches.size { switches[i - 1] < switches[i] }
 
 pub fn Seasons.new(start: Change, end: Change) -> Seasons {
+  claim never panics
+
   var switches = List<Instant>()
 
   // A season may begin a week before its year, or end a week after the next one.
   for year in 1968..=1970 + calendar.years_per_cycle {
+    invariant switches.size % 2 == 0 and switches.size <= 2 * (year - 1968)
+    invariant every i in 1..switches.size { switches[i - 1] < switches[i] }
+    invariant switches.size == 0 or switches[switches.size - 2] <= start.instant_in(year)
+
     from = start.instant_in(year)
     until = end.instant_in(if end.instant_in(year) < from { year + 1 } else { year })
     if until <= from { continue }

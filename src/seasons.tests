@@ -2,14 +2,9 @@
 import time
 import ./rule { Rule }
 
-type ChangeTime = Int where -168 * 3600 < it < 168 * 3600
 type ClockOffset = Int where -25 * 3600 < it < 25 * 3600
-type YearDay = Int where 0 <= it <= 365
-type Week = Int where 1 <= it <= 5
-type Weekday = Int where 0 <= it <= 6
 
-type DrawnDay = julian(YearDay) | zero_based(YearDay) | weekday_of(Month, Week, Weekday)
-data DrawnChange { day: DrawnDay, time: ChangeTime }
+data DrawnChange { day: Day, time: ChangeTime }
 
 data DrawnRule {
   standard: ClockOffset,
@@ -25,7 +20,7 @@ fn clock(seconds: Int) -> Text {
 
 fn DrawnChange.text(self) -> Text {
   day = match @day {
-    :julian(n) => "J{max(n, 1)}"
+    :julian(n) => "J{n}"
     :zero_based(n) => "{n}"
     :weekday_of(month, week, weekday) => "M{month}.{week}.{weekday}"
   }
@@ -49,8 +44,7 @@ fn DrawnChange.local_time(self, year: Int) -> Int {
   midnights = List.filled_by(366, day => first + day * 86_400)
   midnight = match @day {
     :zero_based(n) => midnights[n]
-    :julian(n) =>
-      midnights.filter(at => (date_at(at).month, date_at(at).day) != (2, 29))[max(n, 1) - 1]
+    :julian(n) => midnights.filter(at => (date_at(at).month, date_at(at).day) != (2, 29))[n - 1]
     :weekday_of(month, week, weekday) => {
       found = midnights.filter(at => {
         date = date_at(at)
@@ -101,15 +95,15 @@ test "a drawn rule gives a plain model's answers" (drawn: DrawnRule, year: AnyYe
 
 test "seasons that meet or cross give a plain model's answers" {
   (start, end) = each(
-    (DrawnDay.julian(1), DrawnDay.julian(365)),
-    (DrawnDay.julian(365), DrawnDay.julian(1)),
-    (DrawnDay.zero_based(0), DrawnDay.zero_based(365)),
-    (DrawnDay.zero_based(365), DrawnDay.zero_based(0)),
-    (DrawnDay.julian(60), DrawnDay.zero_based(59)),
-    (DrawnDay.weekday_of(3, 2, 0), DrawnDay.julian(70)),
-    (DrawnDay.weekday_of(2, 5, 0), DrawnDay.weekday_of(2, 4, 0)),
-    (DrawnDay.weekday_of(1, 1, 4), DrawnDay.weekday_of(12, 5, 3)),
-    (DrawnDay.weekday_of(12, 5, 3), DrawnDay.weekday_of(1, 1, 4)),
+    (Day.julian(1), Day.julian(365)),
+    (Day.julian(365), Day.julian(1)),
+    (Day.zero_based(0), Day.zero_based(365)),
+    (Day.zero_based(365), Day.zero_based(0)),
+    (Day.julian(60), Day.zero_based(59)),
+    (Day.weekday_of(3, 2, 0), Day.julian(70)),
+    (Day.weekday_of(2, 5, 0), Day.weekday_of(2, 4, 0)),
+    (Day.weekday_of(1, 1, 4), Day.weekday_of(12, 5, 3)),
+    (Day.weekday_of(12, 5, 3), Day.weekday_of(1, 1, 4)),
   )
 
   // With the clocks an hour apart, 1 and 25 hours make changes meet, on one day or on the next.

@@ -30,6 +30,45 @@ pub fn File.contents(self) -> read Contents {
   if @wide is some(wide) { wide.contents } else { @narrow.contents }
 }
 
+// A file that's written is accepted, and each of its sections says what it was meant to. This is
+// only here to be proved. Every rule meets the condition, by `rule.every_rule_reads_back`.
+pub fn reads_back(contents: Contents, layout: Layout) -> Bool {
+  proved require is_readable(contents.zone.rule)
+  claim succeeds and result
+
+  bytes = encode(contents, layout) catch _ { return true }
+  file = decode(bytes)
+  file.contents() == contents and file.narrow.contents == narrow_contents(contents, layout)
+}
+
+pub spec fn is_readable(rule: Rule?) -> Bool {
+  if rule is some(closing) { closing.reads_back() } else { true }
+}
+
+spec fn footer_bytes(rule: Rule?) -> List<u8> {
+  if rule is some(closing) { ['\n'] + closing.text.bytes + ['\n'] } else { ['\n', '\n'] }
+}
+
+// Whether these are the bytes of a file with two sections, which are valid and say these things.
+spec fn is_file(
+  bytes: [u8],
+  narrow: Block,
+  narrow_says: Contents,
+  wide: Block,
+  wide_says: Contents,
+) -> Bool {
+  bytes == narrow.bytes(:narrow) + wide.bytes(:wide) + footer_bytes(wide_says.zone.rule)
+    and narrow.version == wide.version
+    and wide.version > 1
+    and narrow.is_valid_for(narrow_says, :narrow)
+    and narrow_says.zone.rule is none
+    and wide.is_valid_for(wide_says, :wide)
+}
+
+spec fn Block.is_valid_for(self, contents: Contents, width: Width) -> Bool {
+  @fits(width) and @says(contents) and are_valid_types(@types, @names) and @has_valid_flags()
+}
+
 // ## What a section's fields mean, as RFC 9636 has it
 
 spec fn Block.says(self, contents: Contents) -> Bool {

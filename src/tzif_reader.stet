@@ -20,6 +20,16 @@ pub Damage is Shown {
 
 // Checks both sections, since an old reader trusts the one that a new reader skips.
 pub fn decode(bytes: [u8]) -> File {
+  claim never panics
+  claim terminates
+
+  claim if succeeds { is_readable(result.contents().zone.rule) }
+  claim every narrow: Block, narrow_says: Contents, wide: Block, wide_says: Contents {
+    if is_file(bytes, narrow, narrow_says, wide, wide_says) and is_readable(wide_says.zone.rule) {
+      succeeds and result.contents() == wide_says and result.narrow.contents == narrow_says
+    }
+  }
+
   var input = cursor.new(bytes)
   file = read_file(edit input) catch cursor.Error(_) { fail Damage.truncated }
   if not input.is_at_end() { fail Damage.trailing_bytes }
@@ -35,6 +45,30 @@ fn read_file(edit input: Cursor) -> File {
 }
 
 fn read_section(edit input: Cursor, width: Width) -> Section {
+  claim every block: Block, contents: Contents {
+    if width is :narrow
+        and block.is_valid_for(contents, width)
+        and contents.zone.rule is none
+        and (old input.rest).starts_with(block.bytes(width)) {
+      succeeds
+        and result.contents == contents
+        and result.version == block.version
+        and old input.rest == block.bytes(width) + input.rest
+    }
+  }
+
+  claim every block: Block, contents: Contents {
+    if width is :wide
+        and block.is_valid_for(contents, width)
+        and is_readable(contents.zone.rule)
+        and old input.rest == block.bytes(width) + footer_bytes(contents.zone.rule) {
+      succeeds
+        and result.contents == contents
+        and result.version == block.version
+        and input.rest.size == 0
+    }
+  }
+
   start = input.position()
   block = read_block(edit input, width)
   size = input.position() - start
@@ -135,6 +169,13 @@ fn are_flags(flags: [u8], type_count: Int) -> Bool {
 }
 
 fn read_footer(edit input: Cursor) -> Rule? {
+  claim if succeeds { is_readable(result) }
+  claim every rule: Rule? {
+    if is_readable(rule) and old input.rest == footer_bytes(rule) {
+      succeeds and result == rule and input.rest.size == 0
+    }
+  }
+
   if input.u8() != '\n' { fail Damage.bad_footer }
   text = input.bytes_until('\n').utf8() else fail Damage.bad_footer
   if text.is_empty() { none } else { Rule.parse(text) }

@@ -14,17 +14,27 @@ pub TooLarge is Shown {
 }
 
 pub fn encode(contents: Contents, layout: Layout) -> List<u8> {
-  version = version_for(contents)
-  narrow = match layout {
-    :slim => Contents { zone: Zone { initial: TimeType(0, ""), transitions: [], rule: none } }
-    :fat => narrowed(contents)
+  claim if succeeds {
+    version = version_for(contents)
+    narrow = narrow_contents(contents, layout)
+    is_file(result, Block.of(narrow, version), narrow, Block.of(contents, version), contents)
   }
 
+  version = version_for(contents)
   var out = List<u8>()
-  write_block(edit out, Block.of(narrow, version), :narrow)
+  write_block(edit out, Block.of(narrow_contents(contents, layout), version), :narrow)
   write_block(edit out, Block.of(contents, version), :wide)
   out.extend("\n{contents.zone.rule?.text else ""}\n")
   out
+}
+
+fn narrow_contents(contents: Contents, layout: Layout) -> Contents {
+  claim if succeeds { result.zone.rule is none }
+
+  match layout {
+    :slim => Contents { zone: Zone { initial: TimeType(0, ""), transitions: [], rule: none } }
+    :fat => narrowed(contents)
+  }
 }
 
 // Returns the lowest version that has a 64-bit section and can hold these contents.
