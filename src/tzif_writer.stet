@@ -48,6 +48,15 @@ const max_narrow_time = (1 << 31) - 1
 
 // Returns what 32-bit times can say of the contents. The rule's changes become transitions.
 fn narrowed(contents: Contents) -> Contents {
+  claim if succeeds { result.zone.rule is none }
+  claim if succeeds {
+    first = result.leaps.to_utc_rounded_down(min_narrow_time)
+    every instant in first..=result.leaps.to_utc_rounded_down(max_narrow_time) {
+      result.leaps.removes(instant)
+        or result.zone.type_at(instant) == contents.zone.type_at(instant)
+    }
+  }
+
   zone = contents.zone
   leaps =
     LeapSeconds.checked(contents.leaps.records.filter(leap => leap.occurrence <= max_narrow_time))
@@ -59,12 +68,26 @@ fn narrowed(contents: Contents) -> Contents {
   var transitions: List<Transition> = [Transition { at: first, to: initial }]
   var through = zone.steady_through(first)
   while through < last {
+    invariant transitions.size > 0 and transitions[0].at == first
+    invariant every i in 1..transitions.size { transitions[i - 1].at < transitions[i].at }
+    invariant every transition in transitions { transition.at <= through }
+    invariant every i, transition in transitions {
+      every instant in transition.at..=through {
+        leaps.removes(instant)
+          or transition.to == zone.type_at(instant)
+          or (i + 1 < transitions.size and instant >= transitions[i + 1].at)
+      }
+    }
+
     at = if leaps.removes(through + 1) { through + 2 } else { through + 1 }
-    transitions.push(Transition { at, to: zone.type_at(at) })
+    to = zone.type_at(at)
+    if to != transitions[transitions.size - 1].to { transitions.push(Transition { at, to }) }
     through = zone.steady_through(at)
+    prove every instant in at..=through {
+      zone.type_at(instant) == transitions[transitions.size - 1].to
+    }
   }
 
-  transitions.dedup_by(transition => transition.to)
   Contents { zone: Zone { initial, transitions, rule: none }, leaps }
 }
 
