@@ -66,8 +66,11 @@ type Draft {
   rule: Rule? = none,
   leaps: List<Leap> = [],
 }
+  claim tzif.is_readable(@rule)
 
 pub fn parse(text: Str) -> Contents {
+  claim if succeeds { tzif.is_readable(result.zone.rule) }
+
   var draft = Draft {}
   for index, line in text.trim_prefix("\u{FEFF}").lines() {
     (content, _comment) = line.cut('#')

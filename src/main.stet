@@ -6,7 +6,7 @@ import ./compare
 import ./convert
 import ./listing
 import ./span { Span, WholeYear }
-import ./times
+import ./times { Instant }
 import ./trim
 import ./tzif { Contents }
 import ./zone { earliest_portable_instant }
@@ -52,6 +52,10 @@ Inspect is cli.Cli { narrow as "--32-bit" }
 Trim is cli.Cli { from as "--from YEAR", to as "--to YEAR", out as "-o --out" }
 Compare is cli.Cli { from as "--from YEAR", to as "--to YEAR" }
 
+// Files are only changed by `save`.
+claim never uses files except [files.read, write_output]
+claim never uses write_output except [save]
+
 const exit_success: u8 = 0
 const exit_no_match: u8 = 1
 const exit_trouble: u8 = 2
@@ -80,15 +84,30 @@ fn load(file: cli.File) -> tzif.File {
 }
 
 fn save(contents: Contents, out: cli.File, is_fat: Bool, source: Path?) {
+  proved require tzif.is_readable(contents.zone.rule)
+  claim before write_output(_, bytes) { tzif.spells(bytes, contents) }
+  claim before write_output(_, _) { source is none or io.is_same_file returned false }
+  claim if succeeds { write_output returned _ }
+
   if source is some(path) and io.is_same_file(path, out.path()) {
     fail FileError { name: out.text(), problem: "the output would replace the input" }
   }
 
   bytes = tzif.encode(contents, if is_fat { :fat } else { :slim })
-  io.save_or_print(out.path(), add => add(bytes))
+  write_output(out, bytes)
 }
 
+fn write_output(out: cli.File, bytes: [u8]) { io.save_or_print(out.path(), add => add(bytes)) }
+
 fn build(list: cli.FileOrDash, options: Build) -> u8 {
+  claim before save(built, _, _, _) {
+    any listing.parse(_) returned listed {
+      built.leaps == listed.leaps and every instant in earliest_portable_instant..=Int.max_value() {
+        built.zone.type_at(instant) == listed.zone.type_at(instant)
+      }
+    }
+  }
+
   text = io.reader_or_stdin(list.path()).read_all().utf8_lossy()
   listed = listing.parse(text) catch e { fail FileError { name: list.text(), problem: "{e}" } }
   zone = listed.zone.anchored(earliest_portable_instant)
@@ -104,6 +123,16 @@ fn inspect(name: cli.File, options: Inspect) -> u8 {
 }
 
 fn trim_file(name: cli.File, options: Trim) -> u8 {
+  claim before save(trimmed, _, _, _) {
+    any load(_) returned file {
+      every instant: Instant {
+        if Span.of_years(options.from, options.to).has(instant) {
+          trimmed.zone.type_at(instant) == file.contents().zone.type_at(instant)
+        }
+      }
+    }
+  }
+
   trimmed = trim.trim(load(name).contents(), Span.of_years(options.from, options.to))
   save(trimmed, options.out, options.fat, name.path())
   exit_success
@@ -146,6 +175,10 @@ fn report(exit_code: u8, message: Str) -> u8 {
 }
 
 fn run(command: Command) -> u8 {
+  // The one write comes last, so a run that fails for any other reason has changed nothing.
+  claim write_output.calls.size <= 1
+  claim if write_output returned _ { succeeds and result == exit_success }
+
   match command {
     :build(list, options) => build(list, options)
     :inspect(file, options) => inspect(file, options)

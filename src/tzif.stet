@@ -41,6 +41,13 @@ pub fn reads_back(contents: Contents, layout: Layout) -> Bool {
   file.contents() == contents and file.narrow.contents == narrow_contents(contents, layout)
 }
 
+// Whether these bytes are a valid file that says this to a current reader.
+pub spec fn spells(bytes: [u8], contents: Contents) -> Bool {
+  is_readable(contents.zone.rule) and any narrow: Block, narrow_says: Contents, wide: Block {
+    is_file(bytes, narrow, narrow_says, wide, contents)
+  }
+}
+
 pub spec fn is_readable(rule: Rule?) -> Bool {
   if rule is some(closing) { closing.reads_back() } else { true }
 }

@@ -24,6 +24,10 @@ pub fn decode(bytes: [u8]) -> File {
   claim terminates
 
   claim if succeeds { is_readable(result.contents().zone.rule) }
+  claim every contents: Contents {
+    if spells(bytes, contents) { succeeds and result.contents() == contents }
+  }
+
   claim every narrow: Block, narrow_says: Contents, wide: Block, wide_says: Contents {
     if is_file(bytes, narrow, narrow_says, wide, wide_says) and is_readable(wide_says.zone.rule) {
       succeeds and result.contents() == wide_says and result.narrow.contents == narrow_says

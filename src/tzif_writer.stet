@@ -14,6 +14,7 @@ pub TooLarge is Shown {
 }
 
 pub fn encode(contents: Contents, layout: Layout) -> List<u8> {
+  claim if succeeds and is_readable(contents.zone.rule) { spells(result, contents) }
   claim if succeeds {
     version = version_for(contents)
     narrow = narrow_contents(contents, layout)
