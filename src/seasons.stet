@@ -1,6 +1,6 @@
 // When a yearly rule puts daylight-saving time in effect.
-import ./calendar { Date, Month, new_years_day, seconds_per_cycle, seconds_per_day }
-import ./times { Instant, Offset }
+import ./calendar { Date, Month, first_of_month, new_years_day, seconds_per_cycle, seconds_per_day }
+import ./times { Instant }
 
 // The ways in which a POSIX TZ string names a day of the year.
 pub type Day =
@@ -12,10 +12,32 @@ pub type JulianDay = Int where 1 <= it <= 365
 pub type ZeroBasedDay = Int where 0 <= it <= 365
 pub type Week = Int where 1 <= it <= 5
 pub type Weekday = Int where 0 <= it <= 6
+pub type RuleOffset = Int where -26 * 3600 < it < 26 * 3600
 pub type ChangeTime = Int where -7 * seconds_per_day < it < 7 * seconds_per_day
 
-fn Day.number_in(self, year: Int) -> Int {
+// Changes are only worked out for years near the cycle that starts in 1970.
+type TableYear = Int where 1800 <= it <= 3000
+
+// What each form means, as POSIX words it.
+spec fn Day.falls_on(self, year: Int, day_number: Int) -> Bool {
+  match self {
+    :julian(n) if n < 60 => day_number == first_of_month(year, 1) + n - 1
+    :julian(n) => day_number == first_of_month(year, 3) + n - 60
+    :zero_based(n) => day_number == first_of_month(year, 1) + n
+    :weekday_of(month, week, weekday) => {
+      days_in = day_number - first_of_month(year, month)
+      days_left = calendar.days_in_month(year, month) - days_in
+      (day_number + 4).floor_mod(7) == weekday
+        and days_in >= 0
+        and if week == 5 { 0 < days_left <= 7 } else { days_in / 7 + 1 == week }
+    }
+  }
+}
+
+fn Day.number_in(self, year: TableYear) -> Int {
+  claim never panics
   claim new_years_day(year) <= result <= new_years_day(year) + 365
+  claim @falls_on(year, result)
 
   new_year = Date { year, month: 1, day: 1 }.day_number()
   match self {
@@ -30,9 +52,11 @@ fn Day.number_in(self, year: Int) -> Int {
 }
 
 // A yearly change of the clocks, `time` seconds after the day starts on clocks set to `offset`.
-pub data Change { day: Day, time: ChangeTime, offset: Offset }
+pub data Change { day: Day, time: ChangeTime, offset: RuleOffset }
 
-fn Change.instant_in(self, year: Int) -> Instant {
+fn Change.instant_in(self, year: TableYear) -> Instant {
+  claim never panics
+
   @day.number_in(year) * seconds_per_day + @time - @offset
 }
 
@@ -61,17 +85,46 @@ pub fn are_portable(start: Change, end: Change) -> Bool {
 // 1970. The calendar repeats, so they answer for all time.
 pub type Seasons { switches: List<Instant> }
   where every i in 1..switches.size { switches[i - 1] < switches[i] }
+  claim @switches.size % 2 == 0
+
+// A season runs to that year's end date, or to the next year's if the end comes first.
+spec fn is_in_season(start: Change, end: Change, year: Int, instant: Instant) -> Bool {
+  require 1900 <= year < 2500
+
+  start.instant_in(year) <= instant
+    and (instant < end.instant_in(year)
+      or (end.instant_in(year) < start.instant_in(year) and instant < end.instant_in(year + 1)))
+}
+
+spec fn is_switched_on(switches: [Instant], instant: Instant) -> Bool {
+  any i in 0..switches.size - 1 { i % 2 == 0 and switches[i] <= instant < switches[i + 1] }
+}
+
+// A change comes exactly a cycle later after 400 years, so one cycle answers for all time.
+pub proof fn changes_repeat(change: Change, year: Int) {
+  require 1800 <= year <= 2600
+  claim change.instant_in(year + 400) == change.instant_in(year) + seconds_per_cycle
+}
 
 pub fn Seasons.new(start: Change, end: Change) -> Seasons {
   claim never panics
+  claim every instant in 0..seconds_per_cycle {
+    result.is_daylight(instant)
+      == any year in 1900..2500 { is_in_season(start, end, year, instant) }
+  }
 
   var switches = List<Instant>()
 
   // A season may begin a week before its year, or end a week after the next one.
-  for year in 1968..=1970 + calendar.years_per_cycle {
+  for year in 1968..1971 + calendar.years_per_cycle {
     invariant switches.size % 2 == 0 and switches.size <= 2 * (year - 1968)
     invariant every i in 1..switches.size { switches[i - 1] < switches[i] }
     invariant switches.size == 0 or switches[switches.size - 2] <= start.instant_in(year)
+    invariant switches.size == 0 or switches[switches.size - 1] <= end.instant_in(year)
+    invariant every instant in 0..seconds_per_cycle {
+      is_switched_on(switches, instant)
+        == any done in 1900..year { is_in_season(start, end, done, instant) }
+    }
 
     from = start.instant_in(year)
     until = end.instant_in(if end.instant_in(year) < from { year + 1 } else { year })
@@ -95,6 +148,8 @@ fn Seasons.switches_by(self, position: Int) -> Int {
 }
 
 pub fn Seasons.is_daylight(self, instant: Instant) -> Bool {
+  claim result == is_switched_on(@switches, instant.floor_mod(seconds_per_cycle))
+
   @switches_by(position_in_cycle(instant)) % 2 == 1
 }
 
