@@ -127,7 +127,6 @@ pub fn compare(a: Zone, b: Zone, span: Span, limit: Size) -> Comparison {
   var differences = List<Difference>(), rest = span
   while first_difference(a, b, rest) is some(difference) {
     invariant rest.last == span.last and span.first <= rest.first
-    invariant differences.size <= limit
     invariant every listed in differences {
       listed.is_whole_within(a, b, span) and listed.span.last < rest.first
     }

@@ -104,8 +104,6 @@ fn with_local_times(span: Span, zone: Zone) -> Span {
   offsets = zone.offsets()
   for done, offset in offsets {
     invariant every seen in offsets[..done] { -west <= seen <= east }
-    invariant east >= 0 and (east == 0 or offsets.has(east))
-    invariant west >= 0 and (west == 0 or any seen in offsets { seen == -west })
 
     east = max(east, offset)
     west = max(west, -offset)

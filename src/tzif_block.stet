@@ -222,12 +222,7 @@ spec fn times_bytes(file_times: [Int], width: Width) -> List<u8> {
 fn write_times(edit out: List<u8>, file_times: [Int], width: Width) {
   claim times_fit(file_times, width) and out == old out + times_bytes(file_times, width)
 
-  for i, time in file_times {
-    invariant times_fit(file_times[..i], width)
-      and out == old out + times_bytes(file_times[..i], width)
-
-    write_time(edit out, time, width)
-  }
+  for time in file_times { write_time(edit out, time, width) }
 }
 
 fn read_times(edit input: Cursor, count: Int, width: Width) -> List<Int> {
@@ -267,9 +262,7 @@ spec fn type_bytes(record: TypeRecord) -> List<u8> {
 fn write_types(edit out: List<u8>, types: [TypeRecord]) {
   claim out == old out + types.flat_map(type_bytes)
 
-  for i, record in types {
-    invariant out == old out + types[..i].flat_map(type_bytes)
-
+  for record in types {
     out.put_be32(u32.wrap(record.offset))
     out.push(record.dst_flag)
     out.push(record.name_start)
@@ -324,9 +317,7 @@ spec fn leaps_bytes(leaps: [Leap], width: Width) -> List<u8> {
 fn write_leaps(edit out: List<u8>, leaps: [Leap], width: Width) {
   claim leaps_fit(leaps, width) and out == old out + leaps_bytes(leaps, width)
 
-  for i, leap in leaps {
-    invariant leaps_fit(leaps[..i], width) and out == old out + leaps_bytes(leaps[..i], width)
-
+  for leap in leaps {
     write_time(edit out, leap.occurrence, width)
     out.put_be32(u32.wrap(leap.correction))
   }

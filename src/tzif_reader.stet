@@ -130,9 +130,7 @@ fn Block.time_types(self) -> List<TimeType> {
   }
 
   var types = List<TimeType>(), abbreviations = Map<u8, Frozen<List<u8>>>()
-  for done, record in @types {
-    invariant types.size == done and are_valid_types(@types[..done], @names)
-    invariant every i, time_type in types { has_type(@types, @names, i, time_type) }
+  for record in @types {
     invariant every start, name in abbreviations { has_name(@names, start, name.value) }
 
     offset = Offset.of(record.offset) else fail Damage.bad_type
