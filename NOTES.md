@@ -25,6 +25,7 @@
 - Files are written in the lowest version that can hold them, but at least version 2, and without the standard/wall and UT/local indicators.
 - A file may store its final daylight-saving type twice, since Python's reader otherwise runs off the end of some files, such as London's for 1942.
 - The times that users see and give never count leap seconds, except in `leap` lines. `trim` keeps the whole leap table, `compare` doesn't compare it, and a transition on a leap second is refused.
+- If a leap second removes the second where `trim` would add a transition, the span grows by a second. If it removes the one where the rule changes, the 32-bit section has that change a second later.
 - `compare` counts a difference in the offset, the abbreviation or the daylight-saving flag.
 - In a list, an abbreviation's bytes other than letters, digits, + and - are written as %XX, and an empty one as `""`.
 - Dates are Gregorian in every year, and there's a year 0.

@@ -51,7 +51,7 @@ The exit code is 0 for success, 1 if the files disagree or the local time is ski
 
 ## Other readers
 
-glibc and Python's `zoneinfo` misread a daylight-saving rule in some cases:
+glibc (2.36) and Python's `zoneinfo` (3.11) misread a daylight-saving rule in some cases:
 
 - Before 1970 (glibc).
 - In a file with leap seconds (both).
@@ -60,16 +60,38 @@ glibc and Python's `zoneinfo` misread a daylight-saving rule in some cases:
 
 `trim` never drops a transition in favor of the rule there. `build` writes just what you list, so **list the transitions themselves for any such time that matters.** For example, with only `initial -05:00 EST` and `rule EST5EDT,M3.2.0,M11.1.0`, July 1969 is EDT to tztrim and Python, but EST to glibc.
 
+Both also misread the time before a file's first transition if that's daylight-saving time, and glibc ignores a rule if there are no transitions. `build` and `trim --from` add a first transition to prevent that, but `trim` without `--from` leaves the start of a file as it was.
+
 Python also needs offsets of less than 24 hours, doesn't subtract leap seconds, and can give the wrong abbreviation between two changes that are so close that they're out of order on local clocks.
 
 ## What's proved, and what's tested
 
-These are proved for every zone and every 64-bit instant. They're about a zone in memory, after it's read and before it's written.
+These are proved for every zone and every 64-bit instant.
 
-- A trimmed zone gives the original's offset, abbreviation and daylight-saving flag throughout the span, whether that's counted in UTC or on the zone's clocks. The trimming itself never panics.
-- A local time yields exactly the instants at which the clocks show it, in order: both for a repeated time, and none for a skipped one.
-- The check that files and lists go through accepts a zone just when its transitions are strictly in order and its rule agrees with the last one.
-- Each difference that a comparison lists is real, and it misses none before the point where it says there are more.
+**Files**
+- Any file that `build` or `trim` saves is accepted by tztrim, and reads back with the same types, transitions, rule and leap seconds that were saved. A fat file's 32-bit section gives the same answers wherever its times reach.
+- A built file gives the answers of the list as it was parsed. For a list with a rule and no transitions, that only holds from 2^59 seconds before 1970 on, and its `initial` line applies before then.
+- A zone is accepted just when its transitions are strictly in order and its rule agrees with the last one. No file makes the reader panic or loop forever, though a huge one could use up memory.
+- A run saves at most one file, and doesn't fail once it has.
+
+**Trimming**
+- A trimmed file gives the original's offset, abbreviation and daylight-saving flag throughout the years from `--from` to `--to`, whether they're counted in UTC or on the zone's clocks. The trimming itself never panics.
+- It keeps no transition from outside those years, give or take one of the zone's offsets and a second. It keeps none after a point where the rule could have taken over, except in the cases under "Other readers". It may add one marker at either edge.
+
+**Answers**
 - A lookup gives the initial type before the first transition, each transition's type until the next, and the rule's answer from the last one on.
+- A parsed rule's days are the ones that POSIX names. From 1970 to 2369 its daylight-saving time covers exactly the seasons that NOTES.md describes, and a zone's answers after its last transition repeat every 400 years.
+- Dates follow the Gregorian calendar, and a span of years covers exactly the instants whose date in UTC is in those years.
+- A local time yields exactly the instants at which the clocks show it, in order: both for a repeated time, and none for a skipped one.
+- Each difference that a comparison lists is real, inside the span, and as long as it can be there. They're in order and don't overlap, and none is missed before the point where it says there are more.
 
-The rest is only tested: reading and writing TZif and lists, the calendar (including which instants a span of years covers), when a rule changes the clocks, that trimming drops all the final transitions it should, the command line, and that a failed save leaves the old file. One script rebuilds and trims every zone that's installed, and checks the results with the C library's reader and Python's. Another takes a million transitions through each command.
+**Checked at run time.** The writer stops with a panic, before anything is saved, if an abbreviation has a zero byte or a 32-bit time is out of range. It checks that each time converts back from leap seconds, and fails if one doesn't.
+
+**Only tested**
+- Reading a rule's text, a list, a time or the command line, and all that's printed. Drawn rules are parsed and set against a plain model.
+- That the layout in the proofs is really TZif's, and the arithmetic of leap seconds. Files are laid out by hand for this, and given to other readers.
+- That the writer accepts all that it should, and picks the right version. The proofs only cover the files that it does write.
+- That each kind of damage is refused with its reason, and that files from other writers are read correctly.
+- That an output can't replace its input, and that a save which fails partway leaves the old file.
+- Which rules other readers misread, and when a trimmed file needs its markers. One script rebuilds and trims every zone that's installed. Another builds and trims 300 made-up lists, and needs no installed zones. Both check the results with the C library's reader and Python's.
+- Speed. A third script takes a million transitions through each command.
