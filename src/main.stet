@@ -102,8 +102,10 @@ fn write_output(out: cli.File, bytes: [u8]) { io.save_or_print(out.path(), add =
 fn build(list: cli.FileOrDash, options: Build) -> u8 {
   claim before save(built, _, _, _) {
     any listing.parse(_) returned listed {
-      built.leaps == listed.leaps and every instant in earliest_portable_instant..=Int.max_value() {
+      has_only_a_rule = listed.zone.transitions.size == 0 and listed.zone.rule is not none
+      built.leaps == listed.leaps and every instant: Instant {
         built.zone.type_at(instant) == listed.zone.type_at(instant)
+          or (has_only_a_rule and instant < -(1 << 59))
       }
     }
   }
@@ -125,10 +127,9 @@ fn inspect(name: cli.File, options: Inspect) -> u8 {
 fn trim_file(name: cli.File, options: Trim) -> u8 {
   claim before save(trimmed, _, _, _) {
     any load(_) returned file {
-      every instant: Instant {
-        if Span.of_years(options.from, options.to).has(instant) {
-          trimmed.zone.type_at(instant) == file.contents().zone.type_at(instant)
-        }
+      years = Span.of_years(options.from, options.to)
+      trimmed == trim.trim(file.contents(), years) and every instant in years.first..=years.last {
+        trimmed.zone.type_at(instant) == file.contents().zone.type_at(instant)
       }
     }
   }
