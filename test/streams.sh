@@ -14,6 +14,25 @@ expect_trouble() {
   fi
 }
 
-echo 'initial +01:00 CET' > list
-expect_trouble 'would replace the input' build - -o list < list
-test "$(cat list)" = 'initial +01:00 CET'
+# No output replaces its input, whichever way each of them is named.
+echo 'initial +01:00 CET' > build.in
+"$PROGRAM" build build.in -o trim.in
+for command in build trim; do
+  cp "$command.in" file
+  ln -sf file symbolic
+  ln -f file hard
+  inputs='file ./file symbolic hard /dev/stdin'
+  if [ "$command" = build ]; then inputs="$inputs -"; fi
+  for input in $inputs; do
+    for output in file ./file symbolic hard; do
+      expect_trouble 'would replace the input' "$command" "$input" -o "$output" < file
+      cmp "$output" "$command.in"
+    done
+
+    # Any other file can be made, and then replaced.
+    rm -f other
+    "$PROGRAM" "$command" "$input" -o other < file
+    "$PROGRAM" "$command" "$input" -o other < file
+    cmp other trim.in
+  done
+done
