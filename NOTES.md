@@ -29,4 +29,4 @@
 - `compare` counts a difference in the offset, the abbreviation or the daylight-saving flag.
 - In a list, an abbreviation's bytes other than letters, digits, + and - are written as %XX, and an empty one as `""`.
 - Dates are Gregorian in every year, and there's a year 0.
-- An output replaces any file of that name, all or nothing, but is refused if it's the input.
+- An output replaces any file of that name, all or nothing, but is refused if it's the input, even one that comes by `< file`. If the name is a symbolic link, the file that it leads to is replaced.

@@ -83,15 +83,27 @@ fn load(file: cli.File) -> tzif.File {
   }
 }
 
-fn save(contents: Contents, out: cli.File, is_fat: Bool, source: Path?) {
-  proved require tzif.is_readable(contents.zone.rule)
-  claim before write_output(_, bytes) { tzif.spells(bytes, contents) }
-  claim before write_output(_, _) { source is none or io.is_same_file returned false }
-  claim if succeeds { write_output returned _ }
+// With no path, the input is standard input, which can only name its file before it's read.
+fn check_not_input(out: cli.File, source: Path?) {
+  claim if succeeds and source is not none { io.is_same_file returned false }
 
-  if source is some(path) and io.is_same_file(path, out.path()) {
+  is_input = if source is some(path) {
+    io.is_same_file(path, out.path())
+  } else {
+    Stdin.stat_file() is :ok(input)
+      and io.stat(out.path()) is some(output)
+      and input.is_same_file(output)
+  }
+
+  if is_input {
     fail FileError { name: out.text(), problem: "the output would replace the input" }
   }
+}
+
+fn save(contents: Contents, out: cli.File, is_fat: Bool) {
+  proved require tzif.is_readable(contents.zone.rule)
+  claim before write_output(_, bytes) { tzif.spells(bytes, contents) }
+  claim if succeeds { write_output returned _ }
 
   bytes = tzif.encode(contents, if is_fat { :fat } else { :slim })
   write_output(out, bytes)
@@ -100,7 +112,7 @@ fn save(contents: Contents, out: cli.File, is_fat: Bool, source: Path?) {
 fn write_output(out: cli.File, bytes: [u8]) { io.save_or_print(out.path(), add => add(bytes)) }
 
 fn build(list: cli.FileOrDash, options: Build) -> u8 {
-  claim before save(built, _, _, _) {
+  claim before save(built, _, _) {
     any listing.parse(_) returned listed {
       has_only_a_rule = listed.zone.transitions.size == 0 and listed.zone.rule is not none
       built.leaps == listed.leaps and every instant: Instant {
@@ -110,10 +122,11 @@ fn build(list: cli.FileOrDash, options: Build) -> u8 {
     }
   }
 
+  check_not_input(options.out, list.path())
   text = io.reader_or_stdin(list.path()).read_all().utf8_lossy()
   listed = listing.parse(text) catch e { fail FileError { name: list.text(), problem: "{e}" } }
   zone = listed.zone.anchored(earliest_portable_instant)
-  save(Contents { zone, leaps: listed.leaps }, options.out, options.fat, list.path())
+  save(Contents { zone, leaps: listed.leaps }, options.out, options.fat)
   exit_success
 }
 
@@ -125,7 +138,7 @@ fn inspect(name: cli.File, options: Inspect) -> u8 {
 }
 
 fn trim_file(name: cli.File, options: Trim) -> u8 {
-  claim before save(trimmed, _, _, _) {
+  claim before save(trimmed, _, _) {
     any load(_) returned file {
       years = Span.of_years(options.from, options.to)
       trimmed == trim.trim(file.contents(), years) and every instant in years.first..=years.last {
@@ -134,8 +147,9 @@ fn trim_file(name: cli.File, options: Trim) -> u8 {
     }
   }
 
+  check_not_input(options.out, name.path())
   trimmed = trim.trim(load(name).contents(), Span.of_years(options.from, options.to))
-  save(trimmed, options.out, options.fat, name.path())
+  save(trimmed, options.out, options.fat)
   exit_success
 }
 
@@ -179,6 +193,7 @@ fn run(command: Command) -> u8 {
   // The one write comes last, so a run that fails for any other reason has changed nothing.
   claim write_output.calls.size <= 1
   claim if write_output returned _ { succeeds and result == exit_success }
+  claim before write_output(_, _) { check_not_input returned _ }
 
   match command {
     :build(list, options) => build(list, options)
