@@ -36,3 +36,12 @@ for command in build trim; do
     cmp other trim.in
   done
 done
+
+# Output that's lost is trouble, and never looks like a whole answer.
+new_york="$(dirname "$0")/data/New_York"
+if [ -c /dev/full ]; then
+  expect_trouble 'disk is full' compare "$new_york" trim.in > /dev/full
+  expect_trouble 'disk is full' to-local "$new_york" @0 > /dev/full
+  expect_trouble 'disk is full' to-utc "$new_york" 2024-11-03T01:30 > /dev/full
+  expect_trouble 'disk is full' inspect "$new_york" > /dev/full
+fi
