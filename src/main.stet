@@ -190,6 +190,9 @@ fn report(exit_code: u8, message: Str) -> u8 {
 }
 
 fn run(command: Command) -> u8 {
+  // A command only prints in ways that fail if the output is lost.
+  claim never uses Console except [io.with_stdout, write_output]
+
   // The one write comes last, so a run that fails for any other reason has changed nothing.
   claim write_output.calls.size <= 1
   claim if write_output returned _ { succeeds and result == exit_success }
