@@ -47,7 +47,7 @@ Builds, inspects, trims and compares TZif time zone files (RFC 9636, versions 1 
 
 `build` and `trim` leave the 32-bit section empty to save space. **If your device reads only that section, add `--fat`,** which fills it in as far as January 2038.
 
-The exit code is 0 for success, 1 if the files disagree or the local time is skipped, and 2 for an invalid file or any other trouble. NOTES.md has the finer rules.
+The exit code is 0 for success, 1 if the files disagree or the local time is skipped, and 2 for an invalid file or any other trouble, such as output lost to a full disk. A closed pipe, as after `| head`, ends a command quietly with 141. NOTES.md has the finer rules.
 
 ## Other readers
 

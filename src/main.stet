@@ -156,7 +156,7 @@ fn trim_file(name: cli.File, options: Trim) -> u8 {
 fn to_local(file: cli.File, text: Str) -> u8 {
   instant = times.parse_instant(text) else fail BadArgument.instant
   time_type = load(file).contents().zone.type_at(instant)
-  Console.print("{times.format_local(instant, time_type.offset)}{time_type}")
+  io.with_stdout(add => add("{times.format_local(instant, time_type.offset)}{time_type}\n"))
   exit_success
 }
 
@@ -166,9 +166,9 @@ fn to_utc(name: cli.File, text: Str) -> u8 {
   zone = file.contents().zone
   instants = convert.instants_showing(zone, local)
   if instants.is_empty() { return report(exit_no_match, "the clocks skip {text}") }
-  for instant in instants {
-    Console.print("{times.format_utc(instant)} {zone.type_at(instant)}")
-  }
+  io.with_stdout(
+    add => for instant in instants { add("{times.format_utc(instant)} {zone.type_at(instant)}\n") }
+  )
 
   exit_success
 }
@@ -177,10 +177,12 @@ fn compare_files(left: cli.File, right: cli.File, options: Compare) -> u8 {
   years = Span.of_years(options.from, options.to)
   comparison =
     compare.compare(load(left).contents().zone, load(right).contents().zone, years, options.limit)
-  for difference in comparison.differences { Console.print("{difference}") }
-  if comparison.more_from is some(instant) {
-    Console.print("and more from {times.format_utc(instant)} on: use --from or --limit to see them")
-  }
+  io.with_stdout(add => {
+    for difference in comparison.differences { add("{difference}\n") }
+    if comparison.more_from is some(instant) {
+      add("and more from {times.format_utc(instant)} on: use --from or --limit to see them\n")
+    }
+  })
 
   if comparison.differences.is_empty() { exit_success } else { exit_no_match }
 }
