@@ -31,9 +31,13 @@ def check(*arguments):
 program = os.path.abspath(sys.argv[1])
 with tempfile.TemporaryDirectory() as folder:
     os.chdir(folder)
-    for path, offsets in [("long", [0, 60])]:
+    for path, offsets in [("long", [0, 60]), ("other", [60, 0])]:
         wide = section(range(TRANSITIONS), offsets, b"A" * NAME_BYTES)
         with open(path, "wb") as file:
             file.write(section([], [0], b"") + wide + b"\n\n")
 
+    check("trim", "long", "-o", "trimmed", "--fat")
+    check("to-local", "long", "@9")
+    check("to-utc", "long", "1970-01-01T00:30")
+    check("compare", "long", "other", "--limit", str(TRANSITIONS))
     check("inspect", "long")
