@@ -1,4 +1,4 @@
-// A zone as text, with a line for each fact. `parse` reads what `format` writes.
+// A zone as text, with a line for each fact. `parse` reads what `write` writes.
 import ./leap_seconds { Leap, LeapSeconds }
 import ./rule { Rule }
 import ./time_type { TimeType }
@@ -22,16 +22,14 @@ fn describe(section: Section) -> Text {
   ].join(", ")
 }
 
-pub fn format(contents: Contents) -> Text {
+// Passes on a line at a time. Transitions share their abbreviations, so the whole list can be far
+// larger than its file.
+pub fn write<E>(contents: Contents, add: fn(Str) fails E) {
   zone = contents.zone
-  var text = "initial {zone.initial}\n"
-  for transition in zone.transitions {
-    text.add("{times.format_utc(transition.at)} {transition.to}\n")
-  }
-
-  if zone.rule is some(rule) { text.add("rule {rule.text}\n") }
-  for leap in contents.leaps.records { text.add("leap {leap.occurrence} {leap.correction}\n") }
-  text
+  add("initial {zone.initial}\n")
+  for transition in zone.transitions { add("{times.format_utc(transition.at)} {transition.to}\n") }
+  if zone.rule is some(rule) { add("rule {rule.text}\n") }
+  for leap in contents.leaps.records { add("leap {leap.occurrence} {leap.correction}\n") }
 }
 
 pub type Error = on_line(number: Int, problem: Text) | no_initial

@@ -1,4 +1,4 @@
-import ./samples { Sample }
+import ./samples { Sample, listed }
 
 test "a listing reads back" (
   sample: Sample,
@@ -9,12 +9,12 @@ test "a listing reads back" (
   initial = TimeType(offset, name.filter(byte => byte != 0))
   leaps = LeapSeconds.checked([Leap { occurrence: 78_796_800, correction }])
   contents = Contents { zone: Zone { ..sample.zone(), initial }, leaps }
-  expect parse(format(contents)) == contents
+  expect parse(listed(contents)) == contents
 }
 
 test "comments, spacing and line endings don't matter" {
   text = "\u{FEFF}# A zone\r\n\r\n  initial\t+01:00 CET # winter\r\n2024-03-31T02:00+01:00 +02:00 CEST dst"
-  expect format(parse(text)) == "initial +01:00 CET\n2024-03-31T01:00:00Z +02:00 CEST dst\n"
+  expect listed(parse(text)) == "initial +01:00 CET\n2024-03-31T01:00:00Z +02:00 CEST dst\n"
 }
 
 test "a mistake is reported with its line" {

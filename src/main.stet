@@ -132,8 +132,12 @@ fn build(list: cli.FileOrDash, options: Build) -> u8 {
 
 fn inspect(name: cli.File, options: Inspect) -> u8 {
   file = load(name)
-  list = listing.format(if options.narrow { file.narrow.contents } else { file.contents() })
-  io.with_stdout(add => add(listing.summary(file) + list))
+  contents = if options.narrow { file.narrow.contents } else { file.contents() }
+  io.with_stdout(add => {
+    add(listing.summary(file))
+    listing.write(contents, line => add(line))
+  })
+
   exit_success
 }
 

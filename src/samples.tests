@@ -1,11 +1,19 @@
 // Zones for the other tests.
+import ./listing
 import ./rule { Rule }
 import ./time_type { TimeType }
 import ./times { Instant }
+import ./tzif { Contents }
 import ./zone { Transition, Zone }
 
 pub fn at(text: Str) -> Instant {
   times.parse_instant(text) else panic("a bad instant in a test")
+}
+
+pub fn listed(contents: Contents) -> Text {
+  var text = ""
+  listing.write(contents, line => text.add(line))
+  text
 }
 
 // America/New_York from release 2025b of the tz database, which is in the public domain.

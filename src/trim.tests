@@ -1,12 +1,12 @@
 import ./convert { instants_showing }
 import ./listing
 import ./odd_samples { OddSample }
-import ./samples { Sample, at, new_york_bytes, probes }
+import ./samples { Sample, at, listed, new_york_bytes, probes }
 import ./span { WholeYear }
 import ./tzif { Layout }
 
 fn trimmed(zone: Zone, from: WholeYear?, to: WholeYear?) -> Text {
-  listing.format(trim(Contents { zone }, Span.of_years(from, to))).trim_end()
+  listed(trim(Contents { zone }, Span.of_years(from, to))).trim_end()
 }
 
 fn new_york() -> Zone { tzif.decode(new_york_bytes).contents().zone }
