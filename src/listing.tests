@@ -17,6 +17,10 @@ test "comments, spacing and line endings don't matter" {
   expect listed(parse(text)) == "initial +01:00 CET\n2024-03-31T01:00:00Z +02:00 CEST dst\n"
 }
 
+test "a comment ends at a carriage return" {
+  expect parse("initial +01:00 CET # winter\r@0 +02:00 CEST dst\r").zone.transitions.size == 1
+}
+
 test "a mistake is reported with its line" {
   for (line, mistake) in [
     ("2024-03-10 -04:00 EDT", Mistake.bad_line),
