@@ -17,6 +17,28 @@ test "comments, spacing and line endings don't matter" {
   expect listed(parse(text)) == "initial +01:00 CET\n2024-03-31T01:00:00Z +02:00 CEST dst\n"
 }
 
+table Ending | text: Str {
+  lf         | "\n"
+  cr_lf      | "\r\n"
+  cr         | "\r"
+}
+
+test "no line is lost or miscounted, however each one ends" (
+  sample: Sample,
+  endings: [(Bool, Ending); 3],
+) {
+  contents = Contents { zone: sample.zone() }
+  lines = copy listed(contents).lines()
+  var text = ""
+  for i, line in lines {
+    (has_comment, ending) = endings[i % 3]
+    text.add("{line}{if has_comment { " # a note" } else { "" }}{ending.text}")
+  }
+
+  expect parse(text) == contents
+  expect parse("{text}oops") fails Error.on_line(lines.size + 1, Mistake.bad_line.message)
+}
+
 test "a comment ends at a carriage return" {
   expect parse("initial +01:00 CET # winter\r@0 +02:00 CEST dst\r").zone.transitions.size == 1
 }
