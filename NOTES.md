@@ -27,6 +27,7 @@
 - The times that users see and give never count leap seconds, except in `leap` lines. `trim` keeps the whole leap table, `compare` doesn't compare it, and a transition on a leap second is refused.
 - If a leap second removes the second where `trim` would add a transition, the span grows by a second. If it removes the one where the rule changes, the 32-bit section has that change a second later.
 - `compare` counts a difference in the offset, the abbreviation or the daylight-saving flag.
+- A list's lines may end with LF, CR LF or CR.
 - In a list, an abbreviation's bytes other than letters, digits, + and - are written as %XX, and an empty one as `""`.
 - Dates are Gregorian in every year, and there's a year 0.
 - An output replaces any file of that name, all or nothing, but is refused if it's the input, even one that comes by `< file`. If the name is a symbolic link, the file that it leads to is replaced.

@@ -66,11 +66,14 @@ type Draft {
 }
   claim tzif.is_readable(@rule)
 
+const line_ends = ascii_set("\r\n")
+
 pub fn parse(text: Str) -> Contents {
   claim if succeeds { tzif.is_readable(result.zone.rule) }
 
   var draft = Draft {}
-  for index, line in text.trim_prefix("\u{FEFF}").lines() {
+  plain = text.trim_prefix("\u{FEFF}").replace("\r\n", "\n")
+  for index, line in plain.split_in(line_ends) {
     (content, _comment) = line.cut('#')
     draft.add(content.words().list()) catch e { fail Error.on_line(index + 1, "{e}") }
   }
