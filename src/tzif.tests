@@ -181,6 +181,7 @@ fn version_with(rule: Str, corrections: [i32]) -> Int {
 expect version_with(us_rule, [1, 2]) == 2
 expect version_with("EST5EDT,M3.2.0/-1,M11.1.0", []) == 3
 expect version_with(us_rule, [1, 1]) == 4
+expect version_with(us_rule, [0, 1]) == 4
 
 fn with_types(count: Int, abbreviation: fn(Int) -> Text) -> Contents {
   transitions = List.filled_by(count, i => Transition { at: i, to: TimeType(i, abbreviation(i)) })
