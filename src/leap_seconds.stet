@@ -46,6 +46,12 @@ pub fn LeapSeconds.checked(take records: List<Leap>) -> LeapSeconds {
 
 // Only version 4 allows a table that starts partway, or that ends with its expiry.
 pub fn LeapSeconds.needs_version_4(self) -> Bool {
+  // In earlier versions, every record is a leap of one second, counting from none.
+  claim result == any i, leap in @records {
+    step = leap.correction - (@records.get(i - 1)?.correction else 0)
+    step != 1 and step != -1
+  }
+
   count = @records.size
   count > 0
     and (@correction_after(0) != 0 or @correction_after(count) == @correction_after(count - 1))
