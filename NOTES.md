@@ -22,7 +22,7 @@
 - A rule with daylight-saving time has to give its dates, so `EST5EDT` alone is refused. Each season runs from a year's start date to that year's end date, or to the next year's if the end comes first.
 - If a zone begins in daylight-saving time, or has only a rule, some readers need a first transition. `trim` adds one at `--from`, and `build` adds one 2^59 seconds before 1970.
 - A span that ends before the last transition keeps the rule only if that saves a transition. Otherwise its transitions, if it has any, end with one that changes nothing and marks the end of the span.
-- Files are written in the lowest version that can hold them, but at least version 2, and without the standard/wall and UT/local indicators.
+- Files are written in the lowest version that can hold them, but at least version 2, or 3 if a rule's time is past 24:00. They're written without the standard/wall and UT/local indicators.
 - A file may store its final daylight-saving type twice, since Python's reader otherwise runs off the end of some files, such as London's for 1942.
 - The times that users see and give never count leap seconds, except in `leap` lines. `trim` keeps the whole leap table, `compare` doesn't compare it, and a transition on a leap second is refused.
 - If a leap second removes the second where `trim` would add a transition, the span grows by a second. If it removes the one where the rule changes, the 32-bit section has that change a second later.

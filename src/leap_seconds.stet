@@ -52,9 +52,9 @@ pub fn LeapSeconds.needs_version_4(self) -> Bool {
     step != 1 and step != -1
   }
 
+  first = @records.first() else return false
   count = @records.size
-  count > 0
-    and (@correction_after(0) != 0 or @correction_after(count) == @correction_after(count - 1))
+  first.correction is not 1 | -1 or @correction_after(count) == @correction_after(count - 1)
 }
 
 // Returns the correction that applies once `count` records have taken effect.
