@@ -196,3 +196,19 @@ test "the format's limits can be reached, but not passed" {
   expect encode(with_types(257, _ => "ABC"), :slim) fails TooLarge.types
   expect encode(with_types(65, i => i.zero_pad(3)), :slim) fails TooLarge.abbreviations
 }
+
+// Returns contents that use these names, in this order.
+fn with_names(names: [List<u8>]) -> Contents {
+  transitions = List.filled_by(names.size, i => Transition { at: i, to: TimeType(0, names[i]) })
+  Contents { zone: Zone { initial: transitions[0].to, transitions, rule: none } }
+}
+
+test "abbreviations that fit in a file are written, whichever is used first" {
+  letters = "ABCDEFGHIJKLMNOPQRSTUVWXYZ".bytes
+  for names in [
+    [List.filled(300, u8('A')), copy "CET".bytes],
+    List.filled_by(26, i => copy letters[25 - i..]),
+  ] {
+    expect decode(encode(with_names(names), :fat)).contents() == with_names(names)
+  }
+}
