@@ -212,3 +212,20 @@ test "abbreviations that fit in a file are written, whichever is used first" {
     expect decode(encode(with_names(names), :fat)).contents() == with_names(names)
   }
 }
+
+test "any abbreviations that a file's table can hold are written" (
+  runs: List<(u8, Bool, Bool)>,
+  starts: List<u8>,
+) {
+  // With only two letters, names often end alike. The last name runs past the 256th byte.
+  var table = List<u8>()
+  for (size, is_a, ends_name) in runs {
+    table.grow_by(size, if is_a { 'A' } else { 'B' })
+    if ends_name { table.push(0) }
+  }
+
+  table.grow_to(max(table.size, 300), 'A')
+  table.push(0)
+  contents = with_names((starts.first_items(254) + [0, 255]).map(at => abbreviation_at(table, at)))
+  expect decode(encode(contents, :slim)).contents() == contents
+}
