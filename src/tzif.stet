@@ -4,6 +4,7 @@ part tzif_block, tzif_reader, tzif_writer
 
 import cursor { Cursor }
 import ./leap_seconds { Leap, LeapSeconds }
+import ./name_table
 import ./rule { Rule }
 import ./time_type { TimeType }
 import ./times { Instant, Offset }

@@ -100,7 +100,8 @@ fn Block.of(contents: Contents, version: Version) -> Block {
   }
 
   transitions = contents.zone.transitions
-  var table = TypeTable {}, type_indexes = List<u8>(), file_times = List<Int>()
+  var table = TypeTable { names: names_of(contents.zone) }
+  var type_indexes = List<u8>(), file_times = List<Int>()
   _ = table.index_of(contents.zone.initial)  // The initial type has to be number 0.
   for done, transition in transitions {
     invariant table.has(0, contents.zone.initial)
@@ -142,12 +143,15 @@ fn needs_last_record(transitions: [Transition]) -> Bool {
 
 const max_types = 256
 
-// The types that a section uses and their abbreviations, as they're stored.
-type TypeTable {
-  indexes: Map<TimeType, u8> = Map(),
-  types: List<TypeRecord> = [],
-  names: List<u8> = [],
+fn names_of(zone: Zone) -> List<u8> {
+  var names = Set.of([zone.initial.abbreviation])
+  for transition in zone.transitions { names.add(transition.to.abbreviation) }
+  if names.size > max_types { fail TooLarge.types }
+  name_table.lay_out(names.map(name => copy name.value)) else fail TooLarge.abbreviations
 }
+
+// The types that a section uses and their abbreviations, as they're stored.
+type TypeTable { indexes: Map<TimeType, u8> = Map(), types: List<TypeRecord> = [], names: List<u8> }
   claim are_valid_types(@types, @names)
   claim every time_type, index in @indexes { has_type(@types, @names, index, time_type) }
 
@@ -156,7 +160,7 @@ spec fn TypeTable.has(self, index: Int, time_type: TimeType) -> Bool {
 }
 
 spec fn TypeTable.extends(self, earlier: TypeTable) -> Bool {
-  earlier.types.is_prefix_of(@types) and earlier.names.is_prefix_of(@names)
+  earlier.types.is_prefix_of(@types) and earlier.names == @names
 }
 
 // Adds the type if it's new.
@@ -174,21 +178,16 @@ fn TypeTable.add(edit self, time_type: TimeType) -> u8 {
   }
 
   index = u8.of(@types.size) else fail TooLarge.types
-  name_start = add_name(edit @names, time_type.abbreviation.value)
+  name_start = find_name(@names, time_type.abbreviation.value)
   @indexes[time_type] = index
   dst_flag: u8 = if time_type.is_dst { 1 } else { 0 }
   @types.push(TypeRecord { offset: i32(time_type.offset), dst_flag, name_start })
   index
 }
 
-// Adds the abbreviation, unless it's there already, perhaps as the end of a longer one.
-fn add_name(edit names: List<u8>, abbreviation: [u8]) -> u8 {
+fn find_name(names: [u8], abbreviation: [u8]) -> u8 {
   require not abbreviation.has(0)
-  claim (old names).is_prefix_of(names)
-  claim if succeeds { has_name(names, result, abbreviation) }
+  claim has_name(names, result, abbreviation)
 
-  name = concat([abbreviation, [0]])
-  start = names.find_bytes(name) else names.size
-  if start == names.size { names.extend(name) }
-  u8.of(start) else fail TooLarge.abbreviations
+  u8(names.find_bytes(concat([abbreviation, [0]])) else panic("every name was laid out"))
 }
