@@ -74,6 +74,22 @@ test "transitions are kept if other readers misread the rule that predicts them"
   expect trimmed(listing.parse(text).zone, 2020, none) == text
 }
 
+// Without a first transition, glibc gives EST before 2001, or ignores the rule.
+test "a file that begins in daylight-saving time gets a first transition without --from too" {
+  zone = listing.parse("initial -04:00 EDT dst\n2001-01-01T00:00Z -05:00 EST").zone
+  expect trimmed(zone, none, 2020) == """
+    initial -04:00 EDT dst
+    {times.format_utc(-(1 << 59))} -04:00 EDT dst
+    2001-01-01T00:00:00Z -05:00 EST
+    """
+}
+
+test "a transition at the earliest time is kept if other readers need it" {
+  rest = each("2001-01-01T00:00Z -05:00 EST", "rule EST5EDT,M11.1.0,M3.2.0")
+  zone = listing.parse("initial -05:00 EST\n@{Int.min_value()} -04:00 EDT dst\n{rest}").zone
+  expect trim(Contents { zone }, Span.of_years(none, none)).zone.transitions == zone.transitions
+}
+
 test "a file with leap seconds keeps them, and the transitions in its span" {
   leaps = listing.parse("initial +00:00 UTC\nleap 78796800 1").leaps
   kept = trim(Contents { zone: new_york(), leaps }, Span.of_years(2036, none))
