@@ -4,7 +4,7 @@ import ./leap_seconds { LeapSeconds }
 import ./span { Span }
 import ./times { Instant, Offset }
 import ./tzif { Contents }
-import ./zone { Transition, Zone }
+import ./zone { Transition, Zone, earliest_portable_instant }
 
 // Keeps these years both as UTC counts them and as the zone's own clocks do.
 pub fn trim(original: Contents, years: Span) -> Contents {
@@ -25,6 +25,12 @@ pub fn trim(original: Contents, years: Span) -> Contents {
     if years.first <= instant + result.zone.type_at(instant).offset <= years.last {
       result.zone.type_at(instant) == original.zone.type_at(instant)
     }
+  }
+
+  // Other readers get a transition to start from, unless there's nowhere to put one.
+  claim if result.zone.is_often_misread() {
+    result.zone.count_through(max(years.first, earliest_portable_instant)) > 0
+      or (years.first < earliest_portable_instant and original.zone.transitions.size == 0)
   }
 
   claim result.leaps == original.leaps

@@ -119,7 +119,7 @@ pub const earliest_portable_instant = -(1 << 59)
 
 // Some readers depart from the standard: glibc and Python skip an initial type that's
 // daylight-saving time, and glibc ignores the rule of a file that has no transitions.
-fn Zone.is_often_misread(self) -> Bool {
+pub fn Zone.is_often_misread(self) -> Bool {
   if @transitions.is_empty() {
     @rule is some(rule) and (rule.has_daylight() or rule.type_at(0) != @initial)
   } else {
