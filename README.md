@@ -60,7 +60,7 @@ glibc (2.36) and Python's `zoneinfo` (3.11) misread a daylight-saving rule in so
 
 `trim` never drops a transition in favor of the rule there. `build` writes just what you list, so **list the transitions themselves for any such time that matters.** For example, with only `initial -05:00 EST` and `rule EST5EDT,M3.2.0,M11.1.0`, July 1969 is EDT to tztrim and Python, but EST to glibc.
 
-Both also misread the time before a file's first transition if that's daylight-saving time, and glibc ignores a rule if there are no transitions. `build` and `trim --from` add a first transition to prevent that, but `trim` without `--from` leaves the start of a file as it was.
+Both also misread the time before a file's first transition if that's daylight-saving time, and glibc ignores a rule if there are no transitions. `build` and `trim` add a first transition to prevent that. But **give `--from` to trim a file that has only a rule,** since otherwise there's nowhere to put one.
 
 Python also needs offsets of less than 24 hours, doesn't subtract leap seconds, and can give the wrong abbreviation between two changes that are so close that they're out of order on local clocks.
 

@@ -43,7 +43,13 @@ pub fn trim(original: Contents, years: Span) -> Contents {
   }
 
   var zone = cut(original.zone, span, earliest_handover(original))
-  if span.first > Int.min_value() { zone = zone.anchored(span.first) }
+  if span.first > Int.min_value() or original.zone.count_through(span.first) > 0 {
+    zone = zone.anchored(span.first)
+  } else if zone.transitions.size > 0 {
+    // With only a rule, this would change the answers before it, which are in the span.
+    zone = zone.anchored(earliest_portable_instant)
+  }
+
   Contents { zone, leaps: original.leaps }
 }
 
@@ -51,7 +57,9 @@ pub fn trim(original: Contents, years: Span) -> Contents {
 // rule couldn't have taken over before it.
 spec fn has_only_needed_transitions(trimmed: Zone, original: Contents, span: Span) -> Bool {
   every kept in trimmed.transitions {
-    is_marker = kept.at == span.first or (kept.at == span.last + 1 and trimmed.rule is none)
+    is_marker = kept.at == span.first
+      or (kept.at == earliest_portable_instant and span.first == Int.min_value())
+      or (kept.at == span.last + 1 and trimmed.rule is none)
     is_replaceable = any from in span.first..kept.at {
       readers_trust_rule(original, from) and rule_can_take_over(original.zone, span, from)
     }
@@ -132,6 +140,8 @@ fn cut(zone: Zone, span: Span, earliest: Instant) -> Zone {
   claim every instant: Instant { zone.mentions(result.type_at(instant).offset) }
   claim zone.mentions(result.initial.offset)
   claim result.rule is none or result.rule == zone.rule
+  claim result.rule is none
+    or max(result.settles_at(), span.first) >= min(earliest, zone.settles_at())
   claim every kept in result.transitions {
     (kept.at == span.last + 1 and result.rule is none)
       or (span.has(kept.at) and zone.transitions.has(kept) and every from in span.first..kept.at {
@@ -168,6 +178,11 @@ fn handover(zone: Zone, span: Span, earliest: Instant) -> Int? {
       }
   } else {
     zone.rule is none or zone.count_through(span.last) < zone.transitions.size
+  }
+
+  claim if result is some(count) and count < zone.transitions.size {
+    span.first >= earliest
+      or (count > zone.count_through(span.first) and zone.transitions[count - 1].at >= earliest)
   }
 
   claim every from in span.first..=span.last {

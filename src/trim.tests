@@ -197,9 +197,8 @@ test "a trimmed file has just the transitions that it needs" (
 
     // Beyond those, it may only have a transition at either edge that changes nothing.
     var found = copy trim(Contents { zone, leaps }, years).zone.transitions
-    if found.first() == Transition { at: kept.first, to: zone.type_at(kept.first) } {
-      found.remove(0)
-    }
+    start = max(kept.first, earliest_portable_instant)
+    if found.first() == Transition { at: start, to: zone.type_at(start) } { found.remove(0) }
 
     if found.last() is some(end) and end.at - 1 == kept.last and end.to == zone.type_at(kept.last) {
       expect needed.size > 0
