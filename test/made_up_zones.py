@@ -227,6 +227,14 @@ EST, EDT = Type(-5 * HOUR, "EST", False), Type(-4 * HOUR, "EDT", True)
 US_RULE = Rule(EST, EDT, Change("M3.2.0", 2 * HOUR), Change("M11.1.0", 2 * HOUR))
 
 tally = Counter()
+
+# These clocks go back half an hour before the end of the span.
+EET, GMT = Type(2 * HOUR, "EET", False), Type(0, "GMT", False)
+late = Zone(EET, [(new_year(2000) - 1800, GMT), (new_year(2005), EET)], None, [])
+run("build", "-", "-o", "built", stdin=list_text(late))
+run("trim", "built", "--to", 1999, "-o", "trimmed")
+check_readers(late, "trimmed", range(new_year(2000) - 3 * HOUR, new_year(2000), 600), [])
+
 check(Zone(EST, [], US_RULE, []), 1966, random.Random(0))
 first_seed, count = map(int, sys.argv[1:] or [0, 300])
 for seed in range(first_seed, first_seed + count):
