@@ -27,6 +27,17 @@ pub fn trim(original: Contents, years: Span) -> Contents {
     }
   }
 
+  // Some readers search by local time. So on the zone's clocks, as in UTC, an added transition
+  // comes before all of these years, or after them.
+  claim every added in result.zone.transitions {
+    if added.at > earliest_portable_instant and not original.zone.transitions.has(added) {
+      every instant in years.first..=years.last {
+        (added.at <= instant)
+          == (added.at + added.to.offset <= instant + original.zone.type_at(instant).offset)
+      }
+    }
+  }
+
   // Other readers get a transition to start from, unless there's nowhere to put one.
   claim if result.zone.is_often_misread() {
     result.zone.count_through(max(years.first, earliest_portable_instant)) > 0

@@ -142,6 +142,8 @@ def draw_zone(rng, year):
 
     days = rng.sample(range(360), rng.choice([0, 1, 2, 5]))
     instants = [new_year(year) + day * DAY + rng.randrange(HOUR) for day in sorted(days)]
+    if rng.random() < 0.3:  # This is near where trim may add a transition of its own.
+        instants = [new_year(year) + rng.randint(-14 * HOUR, 14 * HOUR)] + instants[2:]
     instants += [leap + rng.choice([-1, 0, 1]) for leap in leaps]
     transitions = [(at, rng.choice(types)) for at in instants]
     if rule and transitions:
@@ -201,7 +203,7 @@ def check(zone, year, rng):
     years = [*range(year - 1, year + 8), 1969, 1970, 2037, 2100]
     edges = changes_of(zone, years) + zone.leaps + [new_year(year) for year in years]
     instants = sorted({edge + step for edge in edges for step in (-1, 0, 1, 50 * DAY)})
-    changes = changes_of(zone, {year + step for year in years for step in (-1, 0, 1)})
+    changes = changes_of(zone, {year_of(at) + step for at in instants for step in (-1, 0, 1)})
 
     run("build", "-", "-o", "built", "--fat", stdin=list_text(zone))
     check_readers(zone, "built", instants, changes)
@@ -214,12 +216,11 @@ def check(zone, year, rng):
     reached = [at for at in instants if abs(at) < 2**31 - DAY]
     check_readers(zone, "narrow", reached, changes, has_rule=False)
 
-    # trim may add a transition at either end of its span.
     first = year + rng.randint(-1, 3)
     last = first + rng.choice([0, 1, 30])
     start, end = new_year(first), new_year(last + 1)
     run("trim", "built", "--from", first, "--to", last, "-o", "trimmed")
-    check_readers(zone, "trimmed", [at for at in instants if start <= at < end], changes + [start, end])
+    check_readers(zone, "trimmed", [at for at in instants if start <= at < end], changes)
 
 
 # glibc says EST for this zone in July 1969, which is the first limit in README.md.
