@@ -21,6 +21,7 @@
 - With no rule, the last transition's type stays in effect. With a rule and no transitions, the rule overrides the initial type.
 - A rule with daylight-saving time has to give its dates, so `EST5EDT` alone is refused. Each season runs from a year's start date to that year's end date, or to the next year's if the end comes first.
 - If a zone begins in daylight-saving time, or has only a rule, some readers need a first transition. `trim` adds one where its span starts, and `build` adds one 2^59 seconds before 1970. So does `trim` without `--from`, if the file has other transitions.
+- `trim` widens a span at both ends, by the zone's largest offset east of UTC plus its largest offset west.
 - A span that ends before the last transition keeps the rule only if that saves a transition. Otherwise its transitions, if it has any, end with one that changes nothing and marks the end of the span.
 - Files are written in the lowest version that can hold them, but at least version 2, or 3 if a rule's time is past 24:00. They're written without the standard/wall and UT/local indicators.
 - A file may store its final daylight-saving type twice, since Python's reader otherwise runs off the end of some files, such as London's for 1942.

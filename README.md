@@ -15,7 +15,7 @@ Builds, inspects, trims and compares TZif time zone files (RFC 9636, versions 1 
     # 32-bit section: 51 bytes, 0 transitions, 1 type, 0 leap records
     # 64-bit section: 63 bytes, 1 transition, 1 type, 0 leap records
     initial -05:00 EST
-    2020-01-01T00:00:00Z -05:00 EST
+    2019-12-31T19:00:00Z -05:00 EST
     rule EST5EDT,M3.2.0,M11.1.0
 
 **Convert** in either direction. An instant ends with `Z` or an offset, or is `@` and Unix seconds.
@@ -76,7 +76,7 @@ These are proved for every zone and every 64-bit instant.
 
 **Trimming**
 - A trimmed file gives the original's offset, abbreviation and daylight-saving flag throughout the years from `--from` to `--to`, whether they're counted in UTC or on the zone's clocks. The trimming itself never panics.
-- It keeps no transition from outside those years, give or take one of the zone's offsets and a second. It keeps none after a point where the rule could have taken over, except in the cases under "Other readers". It may add one marker at either edge.
+- It keeps no transition from outside those years, give or take two of the zone's offsets and a second. It keeps none after a point where the rule could have taken over, except in the cases under "Other readers". It may add one marker at either edge.
 
 **Answers**
 - A lookup gives the initial type before the first transition, each transition's type until the next, and the rule's answer from the last one on.

@@ -61,6 +61,13 @@ pub fn trim(original: Contents, years: Span) -> Contents {
     zone = zone.anchored(earliest_portable_instant)
   }
 
+  prove every kept in zone.transitions { original.zone.mentions(kept.to.offset) }
+  prove every kept in zone.transitions {
+    every instant: Instant {
+      (kept.to.offset - original.zone.type_at(instant).offset).abs() <= margin(original.zone)
+    }
+  }
+
   Contents { zone, leaps: original.leaps }
 }
 
@@ -92,15 +99,12 @@ spec fn readers_trust_rule(contents: Contents, from: Instant) -> Bool {
       or (from >= 0 and rule.is_portable and contents.leaps.records.size == 0))
 }
 
-// Returns the years, with no more to spare than an offset of the zone's and a leap second.
+// Returns the years, with the zone's margin to spare at each end, and at most a leap second more.
 fn kept_span(original: Contents, years: Span) -> Span {
-  claim years.first - result.first <= 1 or any offset: Offset {
-    original.zone.mentions(offset) and years.first - result.first <= offset + 1
-  }
-
-  claim result.last - years.last <= 1 or any offset: Offset {
-    original.zone.mentions(offset) and result.last - years.last <= 1 - offset
-  }
+  claim years.first - result.first <= margin(original.zone) + 1
+  claim result.last - years.last <= margin(original.zone) + 1
+  claim result.first == Int.min_value() or years.first - result.first >= margin(original.zone)
+  claim result.last == Int.max_value() or result.last - years.last >= margin(original.zone)
 
   with_storable_ends(with_local_times(years, original.zone), original.leaps)
 }
@@ -113,8 +117,8 @@ fn earliest_handover(contents: Contents) -> Instant {
   if rule.is_portable and contents.leaps.records.is_empty() { 0 } else { Int.max_value() }
 }
 
-// Widens the span to take in each instant at which the zone's clocks could show a time inside it.
-// An open end stays open.
+// Widens the span to take in each instant at which the zone's clocks could show a time inside it,
+// or a time that they also show during it. An open end stays open.
 fn with_local_times(span: Span, zone: Zone) -> Span {
   claim result.has(span.first) and result.has(span.last)
   claim every instant: Instant {
@@ -125,17 +129,34 @@ fn with_local_times(span: Span, zone: Zone) -> Span {
     }
   }
 
-  var east = 0, west = 0
-  offsets = zone.offsets()
-  for done, offset in offsets {
-    invariant every seen in offsets[..done] { -west <= seen <= east }
+  seconds = margin(zone)
+  Span { first: span.first.saturating_sub(seconds), last: span.last.saturating_add(seconds) }
+}
 
-    east = max(east, offset)
-    west = max(west, -offset)
+// Returns the furthest apart that any two of the zone's clocks are, counting UTC as one of them.
+fn margin(zone: Zone) -> Int {
+  claim every one: Offset, other: Offset {
+    if is_clock(zone, one) and is_clock(zone, other) { one - other <= result }
   }
 
-  Span { first: span.first.saturating_sub(east), last: span.last.saturating_add(west) }
+  claim any one: Offset, other: Offset {
+    is_clock(zone, one) and is_clock(zone, other) and one - other == result
+  }
+
+  var east: Offset = 0, west: Offset = 0
+  offsets = zone.offsets()
+  for done, offset in offsets {
+    invariant west <= 0 <= east and is_clock(zone, east) and is_clock(zone, west)
+    invariant every seen in offsets[..done] { west <= seen <= east }
+
+    east = max(east, offset)
+    west = min(west, offset)
+  }
+
+  Int(east) - west
 }
+
+spec fn is_clock(zone: Zone, offset: Offset) -> Bool { offset == 0 or zone.mentions(offset) }
 
 // A transition may be added at the span's first second, or just after its last, so those have to
 // exist.
@@ -150,6 +171,7 @@ fn cut(zone: Zone, span: Span, earliest: Instant) -> Zone {
   claim agree(zone, result, span.first, span.last)
   claim every instant: Instant { zone.mentions(result.type_at(instant).offset) }
   claim zone.mentions(result.initial.offset)
+  claim every kept in result.transitions { zone.mentions(kept.to.offset) }
   claim result.rule is none or result.rule == zone.rule
   claim result.rule is none
     or max(result.settles_at(), span.first) >= min(earliest, zone.settles_at())

@@ -25,7 +25,7 @@ test "a span that the rule covers keeps only an anchor" {
   year = each(2020, 2050, 292_000_000_000)
   expect trimmed(new_york(), year, year) == """
     initial -05:00 EST
-    {year}-01-01T00:00:00Z -05:00 EST
+    {year - 1}-12-31T19:00:00Z -05:00 EST
     rule EST5EDT,M3.2.0,M11.1.0
     """
 }
@@ -33,7 +33,7 @@ test "a span that the rule covers keeps only an anchor" {
 test "a span before the rule loses it, and ends when the local year does" {
   expect trimmed(new_york(), 1945, 1945) == """
     initial -04:00 EWT dst
-    1945-01-01T00:00:00Z -04:00 EWT dst
+    1944-12-31T19:00:00Z -04:00 EWT dst
     1945-08-14T23:00:00Z -04:00 EPT dst
     1945-09-30T06:00:00Z -05:00 EST
     1946-01-01T05:00:00Z -05:00 EST
@@ -183,9 +183,10 @@ test "a trimmed file has just the transitions that it needs" (
     (first, last) = if span.is_in_order(from, to) { (from, to) } else { (to, from) }
     years = Span.of_years(first.map(year => year - years_back), last.map(year => year - years_back))
     offsets = zone.offsets() + [0]
+    margin = (offsets.max() else 0) - (offsets.min() else 0)
     kept = Span {
-      first: years.first.saturating_sub(offsets.max() else 0),
-      last: years.last.saturating_sub(offsets.min() else 0),
+      first: years.first.saturating_sub(margin),
+      last: years.last.saturating_add(margin),
     }
 
     is_read_right = not has_leaps and sample.pattern is :northern | :southern
