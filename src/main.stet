@@ -103,6 +103,7 @@ fn check_not_input(out: cli.File, source: Path?) {
 fn save(contents: Contents, out: cli.File, is_fat: Bool) {
   proved require tzif.is_readable(contents.zone.rule)
   claim before write_output(_, bytes) { tzif.spells(bytes, contents) }
+  claim before write_output(_, bytes) { not is_fat or tzif.spells_twice(bytes, contents) }
   claim if succeeds { write_output returned _ }
 
   bytes = tzif.encode(contents, if is_fat { :fat } else { :slim })
@@ -112,6 +113,7 @@ fn save(contents: Contents, out: cli.File, is_fat: Bool) {
 fn write_output(out: cli.File, bytes: [u8]) { io.save_or_print(out.path(), add => add(bytes)) }
 
 fn build(list: cli.FileOrDash, options: Build) -> u8 {
+  claim before save(_, _, is_fat) { is_fat == options.fat }
   claim before save(built, _, _) {
     any listing.parse(_) returned listed {
       has_only_a_rule = listed.zone.transitions.size == 0 and listed.zone.rule is not none
@@ -142,6 +144,7 @@ fn inspect(name: cli.File, options: Inspect) -> u8 {
 }
 
 fn trim_file(name: cli.File, options: Trim) -> u8 {
+  claim before save(_, _, is_fat) { is_fat == options.fat }
   claim before save(trimmed, _, _) {
     any load(_) returned file {
       years = Span.of_years(options.from, options.to)

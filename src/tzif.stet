@@ -49,6 +49,20 @@ pub spec fn spells(bytes: [u8], contents: Contents) -> Bool {
   }
 }
 
+// Whether they say it to an old reader too, which only sees the 32-bit section.
+pub spec fn spells_twice(bytes: [u8], contents: Contents) -> Bool {
+  any narrow: Block, narrow_says: Contents, wide: Block {
+    is_file(bytes, narrow, narrow_says, wide, contents) and agrees_in_32_bits(narrow_says, contents)
+  }
+}
+
+spec fn agrees_in_32_bits(narrow: Contents, contents: Contents) -> Bool {
+  first = narrow.leaps.to_utc_rounded_down(min_narrow_time)
+  every instant in first..=narrow.leaps.to_utc_rounded_down(max_narrow_time) {
+    narrow.leaps.removes(instant) or narrow.zone.type_at(instant) == contents.zone.type_at(instant)
+  }
+}
+
 pub spec fn is_readable(rule: Rule?) -> Bool {
   if rule is some(closing) { closing.reads_back() } else { true }
 }

@@ -15,6 +15,7 @@ pub TooLarge is Shown {
 
 pub fn encode(contents: Contents, layout: Layout) -> List<u8> {
   claim if succeeds and is_readable(contents.zone.rule) { spells(result, contents) }
+  claim if succeeds and layout is :fat { spells_twice(result, contents) }
   claim if succeeds {
     version = version_for(contents)
     narrow = narrow_contents(contents, layout)
@@ -22,15 +23,20 @@ pub fn encode(contents: Contents, layout: Layout) -> List<u8> {
   }
 
   version = version_for(contents)
+  narrow_says = narrow_contents(contents, layout)
+  narrow = Block.of(narrow_says, version)
+  wide = Block.of(contents, version)
   var out = List<u8>()
-  write_block(edit out, Block.of(narrow_contents(contents, layout), version), :narrow)
-  write_block(edit out, Block.of(contents, version), :wide)
+  write_block(edit out, narrow, :narrow)
+  write_block(edit out, wide, :wide)
   out.extend("\n{contents.zone.rule?.text else ""}\n")
+  prove is_file(out, narrow, narrow_says, wide, contents)
   out
 }
 
 fn narrow_contents(contents: Contents, layout: Layout) -> Contents {
   claim if succeeds { result.zone.rule is none }
+  claim if succeeds and layout is :fat { agrees_in_32_bits(result, contents) }
 
   match layout {
     :slim => Contents { zone: Zone { initial: TimeType(0, ""), transitions: [], rule: none } }
@@ -50,13 +56,7 @@ const max_narrow_time = (1 << 31) - 1
 // Returns what 32-bit times can say of the contents. The rule's changes become transitions.
 fn narrowed(contents: Contents) -> Contents {
   claim if succeeds { result.zone.rule is none }
-  claim if succeeds {
-    first = result.leaps.to_utc_rounded_down(min_narrow_time)
-    every instant in first..=result.leaps.to_utc_rounded_down(max_narrow_time) {
-      result.leaps.removes(instant)
-        or result.zone.type_at(instant) == contents.zone.type_at(instant)
-    }
-  }
+  claim if succeeds { agrees_in_32_bits(result, contents) }
 
   zone = contents.zone
   leaps =
