@@ -5,6 +5,11 @@
 - Are a span's years counted in UTC or on local clocks? `trim` keeps enough for both. `compare` counts in UTC, since its two files may have different clocks.
 - Should a predicted transition be dropped if glibc or Python would then get the time wrong? They misread a daylight-saving rule in the cases that README.md lists. Rule 1 below wins over rule 2, so those transitions are kept.
 - Should `build` write out a rule's changes where other readers misread the rule? Rule 6 doesn't hold for them there: with only `rule EST5EDT,M3.2.0,M11.1.0`, glibc has no summer time before 1970. No list of transitions can cover all of such a rule's years, and SPEC.md wants small files, so `build` adds none, and README.md gives the limits.
+- Should `trim` keep a predicted transition for Python's fallback reader? It misreads the times that some files' last transition repeats (README.md). Python's usual reader gets them right, and SPEC.md wants those transitions dropped, so they are.
+- Where should a zone with only a rule get the first transition that glibc needs? RFC 9636 advises against any before -2^59, and one there changes the answers before it. `build` accepts that, so `compare` can tell such a file from its rebuilt copy. `trim` without `--from` keeps rule 1 and adds none, so glibc still ignores the rule.
+- Should `trim` keep a filled 32-bit section without being asked? It empties it unless `--fat` is given, even for a version 1 file, so a device that reads only that section then sees UTC. `compare` looks only at the 64-bit section where there is one, and so won't show that.
+- Should there be a limit on an abbreviation's length? RFC 9636 only advises 3 to 6 characters, so there's none. With absurdly long ones, reading a file can take 256 times its size in memory, and comparing two 1 MB files takes a second, which grows with the square of their size.
+- Should `build` refuse a transition before a leap table that starts partway? Its stored time is a guess, which glibc makes differently (README.md). It's accepted.
 
 ## Rules that must always hold
 1. Within the kept span, a trimmed file gives exactly the same offset and abbreviation as the original.

@@ -62,36 +62,40 @@ glibc (2.36) and Python's `zoneinfo` (3.11) misread a daylight-saving rule in so
 
 Both also misread the time before a file's first transition if that's daylight-saving time, and glibc ignores a rule if there are no transitions. `build` and `trim` add a first transition to prevent that. But **give `--from` to trim a file that has only a rule,** since otherwise there's nowhere to put one.
 
-Python also needs offsets of less than 24 hours, doesn't subtract leap seconds, and can give the wrong abbreviation between two changes that are so close that they're out of order on local clocks.
+Python also needs offsets of less than 24 hours, doesn't subtract leap seconds, and can give the wrong offset and abbreviation around two changes that are so close that they're out of order on local clocks.
+
+Python's fallback reader, which it only uses without its C module, can miss that a file's last transition repeats local times. That happens if it's the only transition, or if a daylight-saving rule follows that wouldn't have made it. So that reader is wrong for an hour of November 2022 once Ciudad Juárez's file is trimmed.
+
+If a leap table's first correction isn't 1 or -1, the correction before it is unknown. tztrim takes it to be one nearer to 0, and glibc takes it to be 0, so they place earlier transitions that many seconds apart.
 
 ## What's proved, and what's tested
 
 These are proved for every zone and every 64-bit instant.
 
 **Files**
-- Any file that `build` or `trim` saves is accepted by tztrim, and reads back with the same types, transitions, rule and leap seconds that were saved. A fat file's 32-bit section gives the same answers wherever its times reach.
+- Any file that `build` or `trim` saves is accepted by tztrim, and reads back with the same types, transitions, rule and leap seconds that were saved. With `--fat`, its 32-bit section gives the same answers wherever its times reach.
 - A built file gives the answers of the list as it was parsed. For a list with a rule and no transitions, that only holds from 2^59 seconds before 1970 on, and its `initial` line applies before then.
 - A zone is accepted just when its transitions are strictly in order and its rule agrees with the last one. No file makes the reader panic or loop forever, though a huge one could use up memory.
 - A run saves at most one file, and doesn't fail once it has.
 
 **Trimming**
 - A trimmed file gives the original's offset, abbreviation and daylight-saving flag throughout the years from `--from` to `--to`, whether they're counted in UTC or on the zone's clocks. The trimming itself never panics.
-- It keeps no transition from outside those years, give or take two of the zone's offsets and a second. It keeps none after a point where the rule could have taken over, except in the cases under "Other readers". It may add one marker at either edge.
+- It keeps no transition from outside those years, give or take two of the zone's offsets and a second. It keeps none after a point where the rule could have taken over, except in the cases under "Other readers". It may add one marker at either edge, which is clear of those years on the zone's clocks too. Without `--from`, the first marker is 2^59 seconds before 1970.
 
 **Answers**
 - A lookup gives the initial type before the first transition, each transition's type until the next, and the rule's answer from the last one on.
-- A parsed rule's days are the ones that POSIX names. From 1970 to 2369 its daylight-saving time covers exactly the seasons that NOTES.md describes, and a zone's answers after its last transition repeat every 400 years.
+- Given a rule's two changes, their days are the ones that POSIX names, and from 1970 to 2369 its seasons are exactly those that NOTES.md describes. Getting those changes from the text, and picking each season's type, are only tested. A zone's answers after its last transition repeat every 400 years.
 - Dates follow the Gregorian calendar, and a span of years covers exactly the instants whose date in UTC is in those years.
 - A local time yields exactly the instants at which the clocks show it, in order: both for a repeated time, and none for a skipped one.
 - Each difference that a comparison lists is real, inside the span, and as long as it can be there. They're in order and don't overlap, and none is missed before the point where it says there are more.
 
-**Checked at run time.** The writer stops with a panic, before anything is saved, if an abbreviation has a zero byte or a 32-bit time is out of range. It checks that each time converts back from leap seconds, and fails if one doesn't.
+**Checked at run time.** The writer stops with a panic, before anything is saved, if an abbreviation has a zero byte or was laid out beyond reach, or if a 32-bit time is out of range. It checks that each time converts back from leap seconds, and fails if one doesn't.
 
 **Only tested**
 - Reading a rule's text, a list, a time or the command line, and all that's printed. Drawn rules are parsed and set against a plain model.
 - That the layout in the proofs is really TZif's, and the arithmetic of leap seconds. Files are laid out by hand for this, and given to other readers.
-- That the writer accepts all that it should, and picks the right version. The proofs only cover the files that it does write.
+- That the writer accepts all that it should, including any abbreviations that can fit, and picks the right version. The proofs only cover the files that it does write.
 - That each kind of damage is refused with its reason, and that files from other writers are read correctly.
-- That an output can't replace its input, and that a save which fails partway leaves the old file.
+- That an output can't replace its input, that lost output is reported, and that a save which fails partway leaves the old file.
 - Which rules other readers misread, and when a trimmed file needs its markers. One script rebuilds and trims every zone that's installed. Another builds and trims 300 made-up lists, and needs no installed zones. Both check the results with the C library's reader and Python's.
-- Speed. A third script takes a million transitions through each command.
+- Speed. A third script takes a million transitions through each command. slow/memory.py, which is run by hand, measures memory.
