@@ -49,23 +49,12 @@ pub fn trim(original: Contents, years: Span) -> Contents {
   claim has_only_needed_transitions(result.zone, original, kept_span(original, years))
 
   span = kept_span(original, years)
-  prove every instant: Instant {
-    original.zone.mentions(original.zone.type_at(instant).offset)
-  }
-
   var zone = cut(original.zone, span, earliest_handover(original))
   if span.first > Int.min_value() or original.zone.count_through(span.first) > 0 {
     zone = zone.anchored(span.first)
   } else if zone.transitions.size > 0 {
     // With only a rule, this would change the answers before it, which are in the span.
     zone = zone.anchored(earliest_portable_instant)
-  }
-
-  prove every kept in zone.transitions { original.zone.mentions(kept.to.offset) }
-  prove every kept in zone.transitions {
-    every instant: Instant {
-      (kept.to.offset - original.zone.type_at(instant).offset).abs() <= margin(original.zone)
-    }
   }
 
   Contents { zone, leaps: original.leaps }

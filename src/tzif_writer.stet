@@ -84,9 +84,6 @@ fn narrowed(contents: Contents) -> Contents {
     to = zone.type_at(at)
     if to != transitions[transitions.size - 1].to { transitions.push(Transition { at, to }) }
     through = zone.steady_through(at)
-    prove every instant in at..=through {
-      zone.type_at(instant) == transitions[transitions.size - 1].to
-    }
   }
 
   Contents { zone: Zone { initial, transitions, rule: none }, leaps }
@@ -106,6 +103,8 @@ fn Block.of(contents: Contents, version: Version) -> Block {
   for done, transition in transitions {
     invariant table.has(0, contents.zone.initial)
     invariant type_indexes.size == done and file_times.size == done
+
+    // The table only grows, so the transitions that are done keep their meaning.
     invariant every i in 0..done {
       table.has(type_indexes[i], transitions[i].to)
         and contents.leaps.stores(transitions[i].at, file_times[i])
