@@ -80,7 +80,7 @@ These are proved for every zone and every 64-bit instant.
 
 **Trimming**
 - A trimmed file gives the original's offset, abbreviation and daylight-saving flag throughout the years from `--from` to `--to`, whether they're counted in UTC or on the zone's clocks. The trimming itself never panics.
-- It keeps no transition from outside those years, give or take two of the zone's offsets and a second. It keeps none after a point where the rule could have taken over, except in the cases under "Other readers". It may add one marker at either edge, which is clear of those years on the zone's clocks too. Without `--from`, the first marker is 2^59 seconds before 1970.
+- It keeps no transition from outside those years, give or take two of the zone's offsets and a second. It keeps none after a point where the rule could have taken over, except in the cases under "Other readers". It may add one marker at either edge, or without `--from`, one 2^59 seconds before 1970. Any marker later than that is in the same order with each instant of those years on the zone's clocks as in UTC.
 
 **Answers**
 - A lookup gives the initial type before the first transition, each transition's type until the next, and the rule's answer from the last one on.
