@@ -149,3 +149,33 @@ test "trim writes a small file that agrees within its span" with scenarios {
     expect run_command("trim ny --from 2 --to 1 -o x").stderr.contains("--from is after --to")
   })
 }
+
+// A version 1 file that has CET, and CEST for the summer of 2030.
+fn version_1_bytes() -> List<u8> {
+  var bytes = concat(["TZif", [u8(0); 16]])
+  for count in [u32(0), 0, 0, 2, 2, 9] { bytes.put_be32(count) }
+  for time in [u32(1_901_149_200), 1_919_293_200] { bytes.put_be32(time) }
+  bytes.extend([1, 0])
+  bytes.extend([0, 0, 0x0E, 0x10, 0, 0])
+  bytes.extend([0, 0, 0x1C, 0x20, 1, 4])
+  bytes.extend("CET\0CEST\0")
+  bytes
+}
+
+test "a trimmed version 1 file keeps its 32-bit section, until it's trimmed again" with scenarios {
+  with_tool(() => {
+    write_file("old", version_1_bytes())
+    expect run_command("trim old --from 2030 --to 2030 -o small") == CommandResult {}
+    expect listed("small --32-bit") == """
+      initial +01:00 CET
+      1901-12-13T20:45:52Z +01:00 CET
+      2030-03-31T01:00:00Z +02:00 CEST dst
+      2030-10-27T01:00:00Z +01:00 CET
+      """
+    expect run_command("trim old --from 2030 --to 2030 -o fat --fat") == CommandResult {}
+    expect read_file_bytes("small") == read_file_bytes("fat")
+
+    expect run_command("trim small -o again") == CommandResult {}
+    expect listed("again --32-bit") == "initial +00:00 \"\""
+  })
+}
