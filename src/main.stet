@@ -144,7 +144,11 @@ fn inspect(name: cli.File, options: Inspect) -> u8 {
 }
 
 fn trim_file(name: cli.File, options: Trim) -> u8 {
-  claim before save(_, _, is_fat) { is_fat == options.fat }
+  // Whoever reads a file that has no 64-bit section may need the 32-bit one.
+  claim before save(_, _, is_fat) {
+    any load(_) returned file { is_fat == (options.fat or file.wide is none) }
+  }
+
   claim before save(trimmed, _, _) {
     any load(_) returned file {
       years = Span.of_years(options.from, options.to)

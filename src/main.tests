@@ -3,6 +3,8 @@ import server/scenarios {
   CommandResult, check_all_or_nothing, check_concurrent, read_file, read_file_bytes, run_command,
   write_file,
 }
+import ./calendar { Date }
+import ./odd_samples { Landmark, OddSample }
 import ./samples { new_york_bytes }
 
 fn with_tool(scene: fn()) {
@@ -178,4 +180,41 @@ test "a trimmed version 1 file keeps its 32-bit section, until it's trimmed agai
     expect run_command("trim small -o again") == CommandResult {}
     expect listed("again --32-bit") == "initial +00:00 \"\""
   })
+}
+
+// Returns a version 1 file, with as much of the contents as 32-bit times can say.
+fn as_version_1(contents: Contents) -> List<u8> {
+  var bytes = tzif.encode(contents, :fat)
+  bytes.truncate(tzif.decode(bytes).narrow.size)
+  bytes[4] = 0
+  bytes
+}
+
+test "an old reader gets the same answers from any version 1 file once it's trimmed" (
+  sample: OddSample,
+  from: Landmark?,
+  to: Landmark?,
+) with scenarios {
+  var first = from.map(landmark => year_of(landmark)), last = to.map(landmark => year_of(landmark))
+  if not span.is_in_order(first, last) { swap(edit first, edit last) }
+  var arguments = "trim old -o small"
+  if first is some(year) { arguments.add(" --from={year}") }
+  if last is some(year) { arguments.add(" --to={year}") }
+  years = Span.of_years(first, last)
+  bytes = as_version_1(sample.contents())
+  original = tzif.decode(bytes).contents().zone
+  with_tool(() => {
+    write_file("old", bytes)
+    expect run_command(arguments) == CommandResult {}
+    kept = tzif.decode(read_file_bytes("small") else []).narrow.contents.zone
+    for instant in sample.probes() {
+      if years.has(instant) and i32.of(sample.file_time(instant)) is not none {
+        expect kept.type_at(instant) == original.type_at(instant)
+      }
+    }
+  })
+}
+
+fn year_of(landmark: Landmark) -> WholeYear {
+  Date.from_day_number(landmark.at.floor_div(86_400)).year
 }
