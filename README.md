@@ -45,7 +45,7 @@ Builds, inspects, trims and compares TZif time zone files (RFC 9636, versions 1 
 | `leap TIME CORRECTION` | A leap-second record, with both numbers as TZif stores them. |
 | `# …` | A comment. |
 
-`build` and `trim` leave the 32-bit section empty to save space. **If your device reads only that section, add `--fat`,** which fills it in as far as January 2038.
+`build` and `trim` leave the 32-bit section empty to save space. **If your device reads only that section, add `--fat`,** which fills it in as far as January 2038. A version 1 file has only that section, so `trim` treats it as if you'd given `--fat`. The result has a later version, so **trimming it again needs `--fat`.**
 
 The exit code is 0 for success, 1 if the files disagree or the local time is skipped, and 2 for an invalid file or any other trouble, such as output lost to a full disk. A closed pipe, as after `| head`, ends a command quietly with 141. NOTES.md has the finer rules.
 
@@ -73,7 +73,7 @@ If a leap table's first correction isn't 1 or -1, the correction before it is un
 These are proved for every zone and every 64-bit instant.
 
 **Files**
-- Any file that `build` or `trim` saves is accepted by tztrim, and reads back with the same types, transitions, rule and leap seconds that were saved. With `--fat`, its 32-bit section gives the same answers wherever its times reach.
+- Any file that `build` or `trim` saves is accepted by tztrim, and reads back with the same types, transitions, rule and leap seconds that were saved. With `--fat`, or if it was trimmed from a version 1 file, its 32-bit section gives the same answers wherever its times reach.
 - A built file gives the answers of the list as it was parsed. For a list with a rule and no transitions, that only holds from 2^59 seconds before 1970 on, and its `initial` line applies before then.
 - A zone is accepted just when its transitions are strictly in order and its rule agrees with the last one. No file makes the reader panic or loop forever, though a huge one could use up memory.
 - A run saves at most one file, and doesn't fail once it has.

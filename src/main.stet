@@ -159,8 +159,9 @@ fn trim_file(name: cli.File, options: Trim) -> u8 {
   }
 
   check_not_input(options.out, name.path())
-  trimmed = trim.trim(load(name).contents(), Span.of_years(options.from, options.to))
-  save(trimmed, options.out, options.fat)
+  original = load(name)
+  trimmed = trim.trim(original.contents(), Span.of_years(options.from, options.to))
+  save(trimmed, options.out, options.fat or original.narrow.version == 1)
   exit_success
 }
 
