@@ -223,6 +223,11 @@ fn run(command: Command) -> u8 {
 }
 
 fn main() -> u8 {
+  // cli doesn't report lost output, so it's never left to print the help.
+  claim never uses Console except [io.with_stdout, write_output, cli.read, cli.report]
+  claim before cli.read(prints_help: prints_help) { not prints_help }
+  claim before cli.report(stop) { stop.reason is not :help }
+
   command = cli.read<Command>("tztrim") catch e { return cli.report(e) }
   run(command) catch e { report(exit_trouble, "{e}") }
 }
