@@ -203,6 +203,14 @@ fn report(exit_code: u8, message: Str) -> u8 {
   io.report(exit_code, "tztrim: {system.unquoted_line(message)}")
 }
 
+fn print_help(lines: [LogLine]) -> u8 {
+  io.with_stdout(add => for line in lines { add("{line}\n") }) catch e {
+    return report(exit_trouble, "{e}")
+  }
+
+  exit_success
+}
+
 fn run(command: Command) -> u8 {
   // A command only prints in ways that fail if the output is lost.
   claim never uses Console except [io.with_stdout, write_output]
@@ -228,6 +236,9 @@ fn main() -> u8 {
   claim before cli.read(prints_help: prints_help) { not prints_help }
   claim before cli.report(stop) { stop.reason is not :help }
 
-  command = cli.read<Command>("tztrim") catch e { return cli.report(e) }
+  command = cli.read<Command>("tztrim", prints_help: false) catch e {
+    return if e.reason is :help { print_help(e.help) } else { cli.report(e) }
+  }
+
   run(command) catch e { report(exit_trouble, "{e}") }
 }
