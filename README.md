@@ -49,6 +49,12 @@ Builds, inspects, trims and compares TZif time zone files (RFC 9636, versions 1 
 
 The exit code is 0 for success, 1 if the files disagree or the local time is skipped, and 2 for an invalid file or any other trouble, such as output lost to a full disk. A closed pipe, as after `| head`, ends a command quietly with 141. NOTES.md has the finer rules.
 
+## Limits
+
+`build` and `trim` refuse to write over their input. But **`build` can't tell that a list which is piped in, partly read or opened with `<>` is its own output, and will replace it.**
+
+An abbreviation may be of any length. With absurdly long ones, reading a file can take 256 times its size in memory, and comparing two 1 MB files takes a second, which grows with the square of their size.
+
 ## Other readers
 
 glibc (2.36) and Python's `zoneinfo` (3.11) misread a daylight-saving rule in some cases:
@@ -64,9 +70,9 @@ Both also misread the time before a file's first transition if that's daylight-s
 
 Python also needs offsets of less than 24 hours, doesn't subtract leap seconds, and can give the wrong offset and abbreviation around two changes that are so close that they're out of order on local clocks.
 
-Python's fallback reader, which it only uses without its C module, can miss that a file's last transition repeats local times. That happens if it's the only transition, or if a daylight-saving rule follows that wouldn't have made it. So that reader is wrong for an hour of November 2022 once Ciudad Juárez's file is trimmed.
+Python's fallback reader, which it only uses without its C module, can miss that a file's last transition repeats local times. That happens if it's the only transition, or if a daylight-saving rule follows that wouldn't have made it. `trim` keeps no predicted transition for its sake, so that reader is wrong for an hour of November 2022 once Ciudad Juárez's file is trimmed.
 
-If a leap table's first correction isn't 1 or -1, the correction before it is unknown. tztrim takes it to be one nearer to 0, and glibc takes it to be 0, so they place earlier transitions that many seconds apart.
+If a leap table's first correction isn't 1 or -1, the correction before it is unknown. tztrim takes it to be one nearer to 0, and glibc takes it to be 0, so they place earlier transitions that many seconds apart. `build` accepts such transitions.
 
 ## What's proved, and what's tested
 
