@@ -33,6 +33,11 @@ Builds, inspects, trims and compares TZif time zone files (RFC 9636, versions 1 
     $ tztrim compare test/data/New_York small.tzif --from 2019
     2019-03-10T07:00:00Z to 2019-11-03T05:59:59Z: -04:00 EDT dst | -05:00 EST
 
+With `--32-bit`, the second file is read by its 32-bit section alone, to show what an old reader will get wrong. That section has no rule, so its last type stays in effect forever, and differences after January 2038 are listed if the years include them. The first file is read as usual, and may be the same one.
+
+    $ tztrim compare --32-bit test/data/New_York test/data/New_York --from 2020 --to 2038
+    2038-03-14T07:00:00Z to 2038-11-07T05:59:59Z: -04:00 EDT dst | -05:00 EST
+
 **Build** a file from a list in the form that `inspect` prints. Name the list's file, or `-` for standard input.
 
     $ printf 'initial +05:30 IST\n1986-01-01T00:00+05:30 +05:45 NPT\nrule NPT-5:45\n' | tztrim build - -o nepal.tzif
@@ -93,7 +98,7 @@ These are proved for every zone and every 64-bit instant.
 - Given a rule's two changes, their days are the ones that POSIX names, and from 1970 to 2369 its seasons are exactly those that NOTES.md describes. Getting those changes from the text, and picking each season's type, are only tested. A zone's answers after its last transition repeat every 400 years.
 - Dates follow the Gregorian calendar, and a span of years covers exactly the instants whose date in UTC is in those years.
 - A local time yields exactly the instants at which the clocks show it, in order: both for a repeated time, and none for a skipped one.
-- Each difference that a comparison lists is real, inside the span, and as long as it can be there. They're in order and don't overlap, and none is missed before the point where it says there are more.
+- Each difference that a comparison lists is real, inside the span, and as long as it can be there. They're in order and don't overlap, and none is missed before the point where it says there are more. With `--32-bit`, that holds of the first file and the second's 32-bit section.
 
 **Checked at run time.** The writer stops with a panic, before anything is saved, if an abbreviation has a zero byte or was laid out beyond reach, or if a 32-bit time is out of range. It checks that each time converts back from leap seconds, and fails if one doesn't.
 

@@ -42,6 +42,7 @@ data Compare {
   from: WholeYear?,    // the first year to compare
   to: WholeYear?,      // the last year to compare
   limit: Limit = 100,  // list at most this many differences
+  narrow: Bool,        // read RIGHT by its 32-bit section alone, as an old reader does
 } where span.is_in_order(from, to), "--from is after --to"
 
 type Limit = Size where it >= 1
@@ -50,7 +51,10 @@ Command is cli.Cli
 Build is cli.Cli { out as "-o --out" }
 Inspect is cli.Cli { narrow as "--32-bit" }
 Trim is cli.Cli { from as "--from YEAR", to as "--to YEAR", out as "-o --out" }
-Compare is cli.Cli { from as "--from YEAR", to as "--to YEAR" }
+
+Compare is cli.Cli {
+  from as "--from YEAR", to as "--to YEAR", narrow as "--32-bit"
+}
 
 // Files are only changed by `save`.
 claim never uses files except [files.read, write_output]
@@ -81,6 +85,10 @@ fn load(file: cli.File) -> tzif.File {
   tzif.decode(bytes) catch e {
     fail FileError { name: file.text(), problem: "invalid file: {e}" }
   }
+}
+
+fn chosen_contents(file: tzif.File, is_narrow: Bool) -> read Contents {
+  if is_narrow { file.narrow.contents } else { file.contents() }
 }
 
 // With no path, the input is standard input, which can only name its file before it's read.
@@ -134,10 +142,9 @@ fn build(list: cli.FileOrDash, options: Build) -> u8 {
 
 fn inspect(name: cli.File, options: Inspect) -> u8 {
   file = load(name)
-  contents = if options.narrow { file.narrow.contents } else { file.contents() }
   io.with_stdout(add => {
     add(listing.summary(file))
-    listing.write(contents, line => add(line))
+    listing.write(chosen_contents(file, options.narrow), line => add(line))
   })
 
   exit_success
@@ -186,9 +193,31 @@ fn to_utc(name: cli.File, text: Str) -> u8 {
 }
 
 fn compare_files(left: cli.File, right: cli.File, options: Compare) -> u8 {
-  years = Span.of_years(options.from, options.to)
-  comparison =
-    compare.compare(load(left).contents().zone, load(right).contents().zone, years, options.limit)
+  claim before compare.compare(reference, _, _, _) {
+    any load(name) returned file {
+      name.text() == left.text() and reference == file.contents().zone
+    }
+  }
+
+  claim before compare.compare(_, checked, _, _) {
+    any load(name) returned file {
+      name.text() == right.text()
+        and checked == if options.narrow { file.narrow.contents.zone } else { file.contents().zone }
+    }
+  }
+
+  claim before compare.compare(_, checked, _, _) { not options.narrow or checked.rule is none }
+  claim before compare.compare(_, _, compared, limit) {
+    compared == Span.of_years(options.from, options.to) and limit == options.limit
+  }
+
+  comparison = compare.compare(
+    load(left).contents().zone,
+    chosen_contents(load(right), options.narrow).zone,
+    Span.of_years(options.from, options.to),
+    options.limit,
+  )
+
   io.with_stdout(add => {
     for difference in comparison.differences { add("{difference}\n") }
     if comparison.more_from is some(instant) {

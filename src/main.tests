@@ -174,6 +174,7 @@ test "a trimmed version 1 file keeps its 32-bit section, until it's trimmed agai
       2030-03-31T01:00:00Z +02:00 CEST dst
       2030-10-27T01:00:00Z +01:00 CET
       """
+    expect run_command("compare --32-bit old small --from 2030 --to 2030") == CommandResult {}
     expect run_command("trim old --from 2030 --to 2030 -o fat --fat") == CommandResult {}
     expect read_file_bytes("small") == read_file_bytes("fat")
 
@@ -217,4 +218,40 @@ test "an old reader gets the same answers from any version 1 file once it's trim
 
 fn year_of(landmark: Landmark) -> WholeYear {
   Date.from_day_number(landmark.at.floor_div(86_400)).year
+}
+
+test "compare --32-bit reads RIGHT as an old reader does, and LEFT as usual" with scenarios {
+  with_tool(() => {
+    list = "initial +01:00 CET\n2020-01-01T00:00:00Z +01:00 CET\nrule CET-1CEST,M3.5.0,M10.5.0/3\n"
+    expect run_command("build - --fat -o fat", input: list) == CommandResult {}
+    expect run_command("compare --32-bit fat fat --to 2037") == CommandResult {}
+    summer = "2038-03-28T01:00:00Z to 2038-10-31T00:59:59Z: +02:00 CEST dst | +01:00 CET\n"
+    expect run_command("compare --32-bit fat fat --from 2027 --to 2038")
+      == CommandResult { exit_code: 1, stdout: summer }
+    expect run_command("compare --32-bit fat fat --limit 1").stdout
+      == "{summer}and more from 2039-03-27T01:00:00Z on: use --from or --limit to see them\n"
+
+    expect run_command("trim fat --from 2027 --to 2030 -o slim") == CommandResult {}
+    expect run_command("compare --32-bit slim fat --from 2027 --to 2030") == CommandResult {}
+    emptied = run_command("compare --32-bit fat slim --from 2027 --to 2027")
+    expect emptied.exit_code == 1
+    expect emptied.stdout.lines() == [
+      `2027-01-01T00:00:00Z to 2027-03-28T00:59:59Z: +01:00 CET | +00:00 ""`,
+      `2027-03-28T01:00:00Z to 2027-10-31T00:59:59Z: +02:00 CEST dst | +00:00 ""`,
+      `2027-10-31T01:00:00Z to 2027-12-31T23:59:59Z: +01:00 CET | +00:00 ""`,
+    ]
+
+    expect run_command("compare --32-bit ny ny --to 2037").stdout
+      == "1883-11-18T17:00:00Z to 1901-12-13T20:45:51Z: -05:00 EST | -04:56:02 LMT\n"
+  })
+}
+
+test "compare --32-bit refuses a file that's only damaged in its 64-bit section" with scenarios {
+  with_tool(() => {
+    write_file("cut", new_york_bytes[..2000])
+    for files in ["ny cut", "cut ny"] {
+      expect run_command("compare --32-bit {files}")
+        == trouble("\"cut\": invalid file: the file is cut short")
+    }
+  })
 }

@@ -24,6 +24,7 @@ pub fn decode(bytes: [u8]) -> File {
   claim terminates
 
   claim if succeeds { is_readable(result.contents().zone.rule) }
+  claim if succeeds { result.narrow.contents.zone.rule is none }
   claim if succeeds { (result.wide is not none) == (result.narrow.version > 1) }
   claim every contents: Contents {
     if spells(bytes, contents) { succeeds and result.contents() == contents }

@@ -50,6 +50,7 @@ def check_copies(path, transitions):
 
     run("trim", path, "-o", "whole", "--fat")
     run("compare", path, "whole")
+    run("compare", "--32-bit", path, "whole", "--from", 1902, "--to", 2037)
     expect_same(path, "whole", instants)
 
     # With its version changed to 1, a file shows readers only its 32-bit section.

@@ -21,5 +21,6 @@ awk 'BEGIN {
 "$PROGRAM" trim large -o small
 "$PROGRAM" inspect small | grep -q '^# 64-bit section: .* 1 transition,'
 "$PROGRAM" compare large small
+"$PROGRAM" compare --32-bit large large --to 2037
 test "$("$PROGRAM" to-local large 400000-07-01T00:00Z)" = '400000-07-01T01:00:00+01:00 BBB dst'
 test "$("$PROGRAM" to-utc large 400000-10-27T01:30 | wc -l)" -eq 2
