@@ -29,6 +29,8 @@ None.
 - The times that users see and give never count leap seconds, except in `leap` lines. `trim` keeps the whole leap table, `compare` doesn't compare it, and a transition on a leap second is refused.
 - If a leap second removes the second where `trim` would add a transition, the span grows by a second. If it removes the one where the rule changes, the 32-bit section has that change a second later.
 - `compare` counts a difference in the offset, the abbreviation or the daylight-saving flag.
+- `build` leaves out its warning if standard error leads to the output itself, as with `-o /dev/stdout 2>&1`, since rule 10 comes first.
+- A rule's change at the very midnight that ends its year counts as inside that year, both for `build`'s warning and for `trim`.
 - A list's lines may end with LF, CR LF or CR.
 - In a list, an abbreviation's bytes other than letters, digits, + and - are written as %XX, and an empty one as `""`.
 - Dates are Gregorian in every year, and there's a year 0.

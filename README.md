@@ -71,7 +71,12 @@ glibc (2.36) and Python's `zoneinfo` (3.11) misread a daylight-saving rule in so
 
 `trim` never drops a transition in favor of the rule there. `build` writes just what you list, so **list the transitions themselves for any such time that matters.** For example, with only `initial -05:00 EST` and `rule EST5EDT,M3.2.0,M11.1.0`, July 1969 is EDT to tztrim and Python, but EST to glibc.
 
-Both also misread the time before a file's first transition if that's daylight-saving time, and glibc ignores a rule if there are no transitions. `build` and `trim` add a first transition to prevent that. But **give `--from` to trim a file that has only a rule,** since otherwise there's nowhere to put one.
+`build` warns of such a rule, in one line on standard error that gives each reason: the list has no transition from 1970 on, it has leap seconds, or the rule's dates are of those kinds. It still writes the same file, and exits with 0.
+
+    $ printf 'initial -05:00 EST\nrule EST5EDT,M3.2.0,M11.1.0\n' | tztrim build - -o rule.tzif
+    tztrim: warning: other readers may misread the rule, since it applies before 1970: list the transitions that matter
+
+Both also misread the time before a file's first transition if that's daylight-saving time, and glibc ignores a rule if there are no transitions. `build` and `trim` add a first transition to prevent that. But **give `--from` to trim a file that has only a rule,** since otherwise there's nowhere to put one, and glibc goes on ignoring the rule.
 
 Python also needs offsets of less than 24 hours, doesn't subtract leap seconds, and can give the wrong offset and abbreviation around two changes that are so close that they're out of order on local clocks.
 
@@ -88,6 +93,7 @@ These are proved for every zone and every 64-bit instant.
 - A built file gives the answers of the list as it was parsed. For a list with a rule and no transitions, that only holds from 2^59 seconds before 1970 on, and its `initial` line applies before then.
 - A zone is accepted just when its transitions are strictly in order and its rule agrees with the last one. No file makes the reader panic or loop forever, though a huge one could use up memory.
 - A run saves at most one file, and doesn't fail once it has.
+- Only `build` warns, and only after its file is saved. It decides to just when the rule has daylight-saving time and one of the three reasons holds. Telling which dates are misread, and printing the line, are only tested.
 
 **Trimming**
 - A trimmed file gives the original's offset, abbreviation and daylight-saving flag throughout the years from `--from` to `--to`, whether they're counted in UTC or on the zone's clocks. The trimming itself never panics.
@@ -107,6 +113,6 @@ These are proved for every zone and every 64-bit instant.
 - That the layout in the proofs is really TZif's, and the arithmetic of leap seconds. Files are laid out by hand for this, and given to other readers.
 - That the writer accepts all that it should, including any abbreviations that can fit, and picks the right version. The proofs only cover the files that it does write.
 - That each kind of damage is refused with its reason, and that files from other writers are read correctly.
-- That an output can't replace its input, that lost output is reported, and that a save which fails partway leaves the old file.
+- That an output can't replace its input, that lost output is reported, that a warning stays out of the file and may be lost without harm, and that a save which fails partway leaves the old file.
 - Which rules other readers misread, and when a trimmed file needs its markers. One script rebuilds and trims every zone that's installed. Another builds and trims 300 made-up lists, and needs no installed zones. Both check the results with the C library's reader and Python's.
 - Speed. A third script takes a million transitions through each command. slow/memory.py, which is run by hand, measures memory.

@@ -5,6 +5,7 @@ import system
 import ./compare
 import ./convert
 import ./listing
+import ./misreading
 import ./span { Span, WholeYear }
 import ./times { Instant }
 import ./trim
@@ -132,12 +133,25 @@ fn build(list: cli.FileOrDash, options: Build) -> u8 {
     }
   }
 
+  claim if succeeds {
+    any listing.parse(_) returned listed {
+      warn.calls.size == if misreading.reasons(listed).is_empty() { 0 } else { 1 }
+    }
+  }
+
   check_not_input(options.out, list.path())
   text = io.reader_or_stdin(list.path()).read_all().utf8_lossy()
   listed = listing.parse(text) catch e { fail FileError { name: list.text(), problem: "{e}" } }
   zone = listed.zone.anchored(earliest_portable_instant)
   save(Contents { zone, leaps: listed.leaps }, options.out, options.fat)
+  if misreading.warning(listed) is some(message) { warn(message, options.out) }
   exit_success
+}
+
+// Says nothing if standard error is known to lead to the output, as with `-o /dev/stdout 2>&1`.
+fn warn(message: Str, out: cli.File) {
+  would_damage_output = io.is_same_file(out.path(), "/dev/stderr") catch _ { false }
+  if not would_damage_output { io.print_error("tztrim: warning: {message}") }
 }
 
 fn inspect(name: cli.File, options: Inspect) -> u8 {
@@ -248,6 +262,9 @@ fn run(command: Command) -> u8 {
   claim write_output.calls.size <= 1
   claim if write_output returned _ { succeeds and result == exit_success }
   claim before write_output(_, _) { check_not_input returned _ }
+
+  // A warning comes too late to change the file or the exit code.
+  claim before warn(_, _) { command is :build(_, _) and write_output returned _ }
 
   match command {
     :build(list, options) => build(list, options)

@@ -255,3 +255,23 @@ test "compare --32-bit refuses a file that's only damaged in its 64-bit section"
     }
   })
 }
+
+fn warned(because: Str) -> CommandResult {
+  start = "tztrim: warning: other readers may misread the rule"
+  CommandResult { stderr: "{start}, since {because}: list the transitions that matter\n" }
+}
+
+test "build warns of a rule that others misread, and no other command does" with scenarios {
+  with_tool(() => {
+    only_rule = "initial -05:00 EST\nrule EST5EDT,M3.2.0,M11.1.0\n"
+    expect run_command("build - -o rule", input: only_rule) == warned("it applies before 1970")
+
+    odd_day = "initial -05:00 EST\n2020-01-01T00:00:00Z -05:00 EST\nrule EST5EDT,J59,J300\n"
+    expect run_command("build - -o day", input: odd_day) == warned("its dates are unusual")
+    expect read_file_bytes("day") == tzif.encode(listing.parse(odd_day), :slim)
+    expect run_command("trim day -o small") == CommandResult {}
+
+    failed = run_command("build - -o missing/day", input: odd_day)
+    expect failed.exit_code == 2 and not failed.stderr.contains("warning")
+  })
+}

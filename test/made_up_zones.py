@@ -199,13 +199,26 @@ def check_readers(zone, path, instants, changes, has_rule=True):
             assert answer == expected[: len(answer)], (path, name, instant, answer, expected)
 
 
+def check_warning(zone, warning):
+    """build has to warn just where check_readers could excuse a reader, and say why."""
+    reasons = {
+        "1970": is_ruled(zone, -1),
+        "leap": zone.leaps,
+        "dates": excused_readers(zone._replace(leaps=[])),
+    }
+    expected = [word for word in reasons if reasons[word] and zone.rule and zone.rule.daylight]
+    assert [word for word in reasons if word in warning] == expected, warning
+    assert warning.count("\n") == (1 if expected else 0), warning
+
+
 def check(zone, year, rng):
     years = [*range(year - 1, year + 8), 1969, 1970, 2037, 2100]
     edges = changes_of(zone, years) + zone.leaps + [new_year(year) for year in years]
     instants = sorted({edge + step for edge in edges for step in (-1, 0, 1, 50 * DAY)})
     changes = changes_of(zone, {year_of(at) + step for at in instants for step in (-1, 0, 1)})
 
-    run("build", "-", "-o", "built", "--fat", stdin=list_text(zone))
+    warning = run("build", "-", "-o", "built", "--fat", stdin=list_text(zone), stream="stderr")
+    check_warning(zone, warning)
     check_readers(zone, "built", instants, changes)
     for instant in rng.sample(instants, 4):
         shown = run("to-local", "built", f"@{instant}")

@@ -6,11 +6,11 @@ import zoneinfo
 from pathlib import Path
 
 
-def run(*arguments, stdin=None, exit_code=0):
+def run(*arguments, stdin=None, exit_code=0, stream="stdout"):
     command = [os.environ["PROGRAM"], *map(str, arguments)]
     done = subprocess.run(command, input=stdin, capture_output=True, text=True)
     assert done.returncode == exit_code, done
-    return done.stdout
+    return getattr(done, stream)
 
 
 def set_libc_zone(setting):

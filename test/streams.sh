@@ -51,3 +51,28 @@ if [ -c /dev/full ]; then
     expect_trouble 'disk is full' help "$command" > /dev/full
   done
 fi
+
+# A warning changes neither the file nor the exit code, wherever it goes.
+printf 'initial -05:00 EST\nrule EST5EDT,M3.2.0,M11.1.0\n' > rule.in
+"$PROGRAM" build rule.in -o warned 2> errors
+grep -q '^tztrim: warning:' errors
+if [ -c /dev/full ]; then
+  "$PROGRAM" build rule.in -o full 2> /dev/full
+  cmp warned full
+fi
+"$PROGRAM" build rule.in -o closed 2>&-
+cmp warned closed
+python3 -c '
+import os, subprocess, sys
+reader, writer = os.pipe()
+os.close(reader)
+subprocess.run(sys.argv[1:], stderr=writer, check=True)
+' "$PROGRAM" build rule.in -o unread
+cmp warned unread
+for output in both /dev/stdout /dev/stderr; do
+  "$PROGRAM" build rule.in -o "$output" > both 2>&1
+  cmp warned both
+done
+"$PROGRAM" build rule.in -o /dev/stdout 2>&1 | cmp warned -
+"$PROGRAM" build rule.in -o /dev/stdout 2> errors | cmp warned -
+grep -q '^tztrim: warning:' errors
