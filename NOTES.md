@@ -14,6 +14,9 @@ None.
 8. Within the kept span, wherever 32-bit times reach, a reader of the 32-bit section gets the same answers from a trimmed version 1 file as from the original.
 9. `compare --32-bit` misses no instant where RIGHT's 32-bit section disagrees with LEFT, and reports none where they agree.
 10. A warning never changes the file that's written or the exit code.
+11. A trimmed tree has exactly the chosen zones, and each name keeps every promise that `trim` makes about that name's original.
+12. `compare-tree` lists every chosen zone that's missing from one side or disagrees within the years, and no other.
+13. `trim-tree` never changes a file that was there before, and a failed run leaves nothing new.
 
 ## Other rules
 - Two transitions at the same instant are out of order. `build` never sorts a list.
@@ -34,4 +37,12 @@ None.
 - A list's lines may end with LF, CR LF or CR.
 - In a list, an abbreviation's bytes other than letters, digits, + and - are written as %XX, and an empty one as `""`.
 - Dates are Gregorian in every year, and there's a year 0.
-- An output replaces any file of that name, all or nothing, but is refused if it's the input, even one that comes by `< file`. If the name is a symbolic link, the file that it leads to is replaced.
+- The output of `build` or `trim` replaces any file of that name, all or nothing, but is refused if it's the input, even one that comes by `< file`. If the name is a symbolic link, the file that it leads to is replaced.
+- `--only` and `--except` ignore slashes at the end of NAME, and otherwise match it as it's spelled, so `./Europe` and an empty NAME cover nothing.
+- An `--only` whose zones are all excepted still covers a zone. So does one that covers something excepted which can't be read.
+- A loop of links is a broken link. A chosen link that leads into a folder which may not be searched can't be read.
+- A folder on the way to an `--only` NAME has to be readable, unless NAME is excepted.
+- Names are printed on standard output as their own bytes, even a newline or bytes that aren't UTF-8.
+- `trim-tree` prints its report just before FOLDER appears, so only the exit code says that it did. A report that's lost to a closed pipe fails the run with 2.
+- If the disk can't confirm FOLDER's name once FOLDER is there and whole, `trim-tree` says so on standard error and exits with 0.
+- A killed `trim-tree` may leave a hidden `.partial-tree-of-…` folder beside FOLDER, which the next run that makes FOLDER removes.
