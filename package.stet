@@ -2,6 +2,9 @@ stet 55 sha384:26ddffcae810c9e652173bd82c143449b901fbec22662ef3d37be99e9c436ea6b
 
 // All that this program may access. If its code needs more, stet check says what to add.
 limits src/main.stet
-  may read args, /dev/stderr
+  // A link in a tree of zones may lead anywhere.
+  may read anything
   may edit $--out
-  only src/main may use files
+  only src/main may use files except files.read
+  only src/main, src/tree may use files.read
+  only src/tree may use system.Path.any_links

@@ -1,16 +1,22 @@
-// The command line. Only this module touches files and streams.
+// The command line. Only this module changes files or touches streams.
+part tree_commands
+
 import cli
 import io
 import system
+import ./choice { Choice }
 import ./compare
 import ./convert
 import ./listing
+import ./mismatch { Mismatch }
 import ./misreading
+import ./names
 import ./span { Span, WholeYear }
 import ./times { Instant }
+import ./tree { Tree }
 import ./trim
 import ./tzif { Contents }
-import ./zone { earliest_portable_instant }
+import ./zone { Zone, earliest_portable_instant }
 
 // Builds, inspects, trims and compares TZif time zone files, and converts times with them.
 type Command =
@@ -22,6 +28,8 @@ type Command =
   // find the instants of a local time, such as 2024-11-03T01:30:00
   | to_utc(file: cli.File, time: Text)
   | compare(left: cli.File, right: cli.File, Compare)  // list the instants where two files disagree
+  // list the zones that differ between two folders
+  | compare_tree(left: cli.File, right: cli.File, CompareTree)
 
 data Build {
   out: cli.File,  // the file to write
@@ -81,11 +89,10 @@ BadArgument is Shown {
   fn text(self) -> Text { @message }
 }
 
-fn load(file: cli.File) -> tzif.File {
-  bytes = io.read(file.path())
-  tzif.decode(bytes) catch e {
-    fail FileError { name: file.text(), problem: "invalid file: {e}" }
-  }
+fn load(file: cli.File) -> tzif.File { decode(io.read(file.path()), file.text()) }
+
+fn decode(bytes: [u8], name: Str) -> tzif.File {
+  tzif.decode(bytes) catch e { fail FileError { name, problem: "invalid file: {e}" } }
 }
 
 fn chosen_contents(file: tzif.File, is_narrow: Bool) -> read Contents {
@@ -273,6 +280,7 @@ fn run(command: Command) -> u8 {
     :to_local(file, instant) => to_local(file, instant)
     :to_utc(file, time) => to_utc(file, time)
     :compare(left, right, options) => compare_files(left, right, options)
+    :compare_tree(left, right, options) => compare_trees(left, right, options)
   }
 }
 

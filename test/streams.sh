@@ -41,11 +41,14 @@ done
 new_york="$(dirname "$0")/data/New_York"
 if [ -c /dev/full ]; then
   expect_trouble 'disk is full' compare "$new_york" trim.in > /dev/full
+  mkdir left right
+  cp trim.in left/CET
+  expect_trouble 'disk is full' compare-tree left right > /dev/full
   expect_trouble 'disk is full' to-local "$new_york" @0 > /dev/full
   expect_trouble 'disk is full' to-utc "$new_york" 2024-11-03T01:30 > /dev/full
   expect_trouble 'disk is full' inspect "$new_york" > /dev/full
   expect_trouble 'disk is full' --help > /dev/full
-  for command in build inspect trim to-local to-utc compare; do
+  for command in build inspect trim to-local to-utc compare compare-tree; do
     expect_trouble 'disk is full' "$command" --help > /dev/full
     expect_trouble 'disk is full' "$command" -h > /dev/full
     expect_trouble 'disk is full' help "$command" > /dev/full
