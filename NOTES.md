@@ -44,5 +44,5 @@ None.
 - A folder on the way to an `--only` NAME has to be readable, unless NAME is excepted.
 - Names are printed on standard output as their own bytes, even a newline or bytes that aren't UTF-8.
 - `trim-tree` prints its report just before FOLDER appears, so only the exit code says that it did. A report that's lost to a closed pipe fails the run with 2.
-- If the disk can't confirm FOLDER's name once FOLDER is there and whole, `trim-tree` says so on standard error and exits with 0.
+- If the disk fails to sync FOLDER's name, `trim-tree` takes FOLDER away again and exits with 2.
 - A killed `trim-tree` may leave a hidden `.partial-tree-of-…` folder beside FOLDER, which the next run that makes FOLDER removes.

@@ -1,12 +1,16 @@
 // The command line. Only this module changes files or touches streams.
-part tree_commands
+part tree_commands, tree_writer
 
 import cli
+import error
+import file_details
+import file_trees
 import io
 import system
 import ./choice { Choice }
 import ./compare
 import ./convert
+import ./image { Image }
 import ./listing
 import ./mismatch { Mismatch }
 import ./misreading
@@ -28,6 +32,8 @@ type Command =
   // find the instants of a local time, such as 2024-11-03T01:30:00
   | to_utc(file: cli.File, time: Text)
   | compare(left: cli.File, right: cli.File, Compare)  // list the instants where two files disagree
+  // trim a folder's zones into a new folder, storing equal ones once
+  | trim_tree(source: cli.File, TrimTree)
   // list the zones that differ between two folders
   | compare_tree(left: cli.File, right: cli.File, CompareTree)
 
@@ -65,9 +71,10 @@ Compare is cli.Cli {
   from as "--from YEAR", to as "--to YEAR", narrow as "--32-bit"
 }
 
-// Files are only changed by `save`.
-claim never uses files except [files.read, write_output]
+// Files are only changed by `save` and `save_tree`.
+claim never uses files except [files.read, write_output, save_tree]
 claim never uses write_output except [save]
+claim never uses save_tree except [trim_tree]
 
 const exit_success: u8 = 0
 const exit_no_match: u8 = 1
@@ -189,8 +196,12 @@ fn trim_file(name: cli.File, options: Trim) -> u8 {
   check_not_input(options.out, name.path())
   original = load(name)
   trimmed = trim.trim(original.contents(), Span.of_years(options.from, options.to))
-  save(trimmed, options.out, options.fat or original.narrow.version == 1)
+  save(trimmed, options.out, is_trimmed_fat(original, options.fat))
   exit_success
+}
+
+fn is_trimmed_fat(original: tzif.File, is_asked_for: Bool) -> Bool {
+  is_asked_for or original.narrow.version == 1
 }
 
 fn to_local(file: cli.File, text: Str) -> u8 {
@@ -263,7 +274,7 @@ fn print_help(lines: [LogLine]) -> u8 {
 
 fn run(command: Command) -> u8 {
   // A command only prints in ways that fail if the output is lost.
-  claim never uses Console except [io.with_stdout, write_output]
+  claim never uses Console except [io.with_stdout, io.write_stdout, write_output]
 
   // The one write comes last, so a run that fails for any other reason has changed nothing.
   claim write_output.calls.size <= 1
@@ -280,13 +291,20 @@ fn run(command: Command) -> u8 {
     :to_local(file, instant) => to_local(file, instant)
     :to_utc(file, time) => to_utc(file, time)
     :compare(left, right, options) => compare_files(left, right, options)
+    :trim_tree(source, options) => trim_tree(source, options)
     :compare_tree(left, right, options) => compare_trees(left, right, options)
   }
 }
 
 fn main() -> u8 {
   // cli doesn't report lost output, so it's never left to print the help.
-  claim never uses Console except [io.with_stdout, write_output, cli.read, cli.report]
+  claim never uses Console except [
+    io.with_stdout,
+    io.write_stdout,
+    write_output,
+    cli.read,
+    cli.report,
+  ]
   claim before cli.read(prints_help: prints_help) { not prints_help }
   claim before cli.report(stop) { stop.reason is not :help }
 

@@ -1,6 +1,15 @@
 // The commands that work on whole trees of zones.
 part of main
 
+data TrimTree {
+  from: WholeYear?,    // the first year to keep
+  to: WholeYear?,      // the last year to keep
+  only: List<Text>,    // choose just this name and all below it
+  except: List<Text>,  // leave out this name and all below it
+  out: cli.File,       // the folder to make
+  fat: Bool,           // fill in the 32-bit sections too, for old readers
+} where span.is_in_order(from, to), "--from is after --to"
+
 data CompareTree {
   from: WholeYear?,    // the first year to compare
   to: WholeYear?,      // the last year to compare
@@ -8,6 +17,14 @@ data CompareTree {
   except: List<Text>,  // leave out this name and all below it
   narrow: Bool,        // read RIGHT's zones by their 32-bit sections alone, as an old reader does
 } where span.is_in_order(from, to), "--from is after --to"
+
+TrimTree is cli.Cli {
+  from as "--from YEAR",
+  to as "--to YEAR",
+  only as "--only NAME",
+  except as "--except NAME",
+  out as "-o --out FOLDER"
+}
 
 CompareTree is cli.Cli {
   from as "--from YEAR",
@@ -19,6 +36,48 @@ CompareTree is cli.Cli {
 
 fn load_zone(source: Tree, name: Str) -> tzif.File {
   decode(source.read(name), source.full_name(name))
+}
+
+fn trim_tree(folder: cli.File, options: TrimTree) -> u8 {
+  trees = [Tree.open(folder.path())]
+  check_new_folder(options.out, folder)
+  choice = Choice { only: options.only, except: options.except }
+  chosen = trees[0].inventory(choice)
+  tree.check_choice(choice, trees, chosen.zones)
+  trimmed = trim_zones(trees[0], names.sorted(chosen.zones), options)
+
+  var lines = ""
+  for name in names.sorted(chosen.skipped) { lines.add("skipped {name}\n") }
+  lines.add("{trimmed.summary()}\n")
+  save_tree(trimmed, options.out, system.raw_name_bytes(lines))
+  exit_success
+}
+
+fn check_new_folder(out: cli.File, source: cli.File) {
+  if io.exists(out.path()) { fail io.error(out.path(), :exists) }
+  if io.is_within(out.path(), source.path()) {
+    fail FileError { name: out.text(), problem: "the output would be inside the source" }
+  }
+}
+
+fn trim_zones(source: Tree, chosen: [Text], options: TrimTree) -> Image {
+  years = Span.of_years(options.from, options.to)
+  var trimmed = Image()
+  for name in chosen {
+    original = load_zone(source, name)
+    bytes = trimmed_bytes(original, years, options.fat) catch e {
+      fail FileError { name: source.full_name(name), problem: "{e}" }
+    }
+
+    trimmed.add(name, bytes)
+  }
+
+  trimmed
+}
+
+fn trimmed_bytes(original: tzif.File, years: Span, is_fat: Bool) -> List<u8> {
+  layout: tzif.Layout = if is_trimmed_fat(original, is_fat) { :fat } else { :slim }
+  tzif.encode(trim.trim(original.contents(), years), layout)
 }
 
 fn compare_trees(left: cli.File, right: cli.File, options: CompareTree) -> u8 {

@@ -1,5 +1,8 @@
 // These tests run the real main on a simulated machine. test/trees.py has links and pipes.
-import server/scenarios { CommandResult, main_host, run_command, write_file }
+import server/scenarios {
+  CommandResult, check_all_or_nothing, check_concurrent, main_host, read_file_bytes, run_command,
+  write_file,
+}
 
 const cet_rule = "rule CET-1CEST,M3.5.0,M10.5.0/3"
 const paris = "initial +00:00 WET\n@33554432 +01:00 CET\n{cet_rule}"
@@ -87,4 +90,90 @@ test "what can't be read only fails a run if it's chosen" with scenarios {
       expect run_command("compare-tree in in {choice}") == CommandResult {}
     }
   })
+}
+
+// Lists the working folder, apart from the data folder that every scenario has.
+fn top_names() -> List<Text> {
+  main_host().edit_disk(disk => {
+    paths = disk.files.keys() + disk.folders.keys()
+    names.sorted(Set.of(paths.filter(path => path != "data" and not path.contains("/"))))
+  })
+}
+
+test "trim-tree trims the chosen zones, and reports what it skipped" with scenarios {
+  with_tree(() => {
+    command = "trim-tree in --from 2027 --to 2040"
+    expect run_command("{command} -o out") == CommandResult {
+      stdout: "skipped Etc/README\nskipped zone.tab\nzones 4, files 3, bytes 367\n",
+    }
+
+    expect run_command("compare-tree in out --from 2027 --to 2040") == CommandResult {}
+    expect run_command("{command} --only Europe/ --only Etc/GMT --except Europe/Berlin -o few")
+      == CommandResult { stdout: "zones 2, files 2, bytes 253\n" }
+    expect run_command("compare-tree out few").stdout
+      == "Etc/GMT-1: only in left\nEurope/Berlin: only in left\n"
+    expect top_names() == ["few", "in", "out"]
+  })
+}
+
+test "trim-tree writes the bytes that trim does" with scenarios {
+  with_tree(() => {
+    write_file("in/old", version_1_bytes())
+    options = each("", "--fat", "--from 2030", "--to 2030")
+
+    // The fake disk only shows a file under one of its names, so this leaves out Berlin's twin.
+    expect run_command("trim-tree in -o out --except Europe/Paris {options}").exit_code == 0
+    for name in ["old", "Europe/Berlin", "Etc/GMT"] {
+      expect run_command("trim in/{name} -o one {options}") == CommandResult {}
+      expect read_file_bytes("out/{name}") == read_file_bytes("one")
+    }
+  })
+}
+
+test "a trim-tree that's refused leaves nothing" with scenarios {
+  with_tree(() => {
+    write_file("in/Europe/Rome", "TZif")
+    expect run_command("trim-tree in -o out")
+      == trouble("\"in/Europe/Rome\": invalid file: the file is cut short")
+    command = "trim-tree in --except Europe/Rome --except right"
+    expect run_command("{command} --only Etc --only Europe/Pari -o out")
+      == trouble("--only \"Europe/Pari\" covers no zone")
+    for taken in ["in", "in/zone.tab", "."] {
+      expect run_command("{command} -o {taken}") == trouble("\"{taken}\": it already exists")
+    }
+
+    expect run_command("{command} -o no/out") == trouble("\"no/out\": no such file or folder")
+    expect run_command("{command} -o in/Etc/../out")
+      == trouble("\"in/Etc/../out\": the output would be inside the source")
+    expect top_names() == ["in"]
+    expect run_command("{command} -o out").exit_code == 0
+  })
+}
+
+test "whichever change to the disk fails, the exit code says whether the tree is there"
+    with scenarios {
+  with_tree(() => {
+    passed = each(0..40)
+    main_host().edit_disk(disk => { disk.failing_changes = [disk.changes_tried + passed] })
+    exit_code = run_command("trim-tree in --from 2027 -o out").exit_code
+    if exit_code == 0 {
+      expect run_command("compare-tree in out --from 2027") == CommandResult {}
+    } else {
+      expect exit_code == 2 and top_names() == ["in"]
+    }
+  })
+}
+
+test "a tree appears whole or not at all" with scenarios {
+  with_tree(() => check_all_or_nothing("trim-tree in --from 2027 -o out"))
+}
+
+test "of two runs that make the same tree, only one succeeds" with scenarios {
+  with_tree(
+    () => check_concurrent(
+      "trim-tree in --only Etc -o out",
+      "trim-tree in --only Europe -o out",
+      busy: ["busy"],
+    )
+  )
 }

@@ -48,7 +48,7 @@ if [ -c /dev/full ]; then
   expect_trouble 'disk is full' to-utc "$new_york" 2024-11-03T01:30 > /dev/full
   expect_trouble 'disk is full' inspect "$new_york" > /dev/full
   expect_trouble 'disk is full' --help > /dev/full
-  for command in build inspect trim to-local to-utc compare compare-tree; do
+  for command in build inspect trim to-local to-utc compare trim-tree compare-tree; do
     expect_trouble 'disk is full' "$command" --help > /dev/full
     expect_trouble 'disk is full' "$command" -h > /dev/full
     expect_trouble 'disk is full' help "$command" > /dev/full
