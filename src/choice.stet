@@ -4,6 +4,8 @@ pub data Choice { only: List<Text> = [], except: List<Text> = [] }
 
 // Whether the name is `top` or is below it.
 pub fn is_within(name: Str, top: Str) -> Bool {
+  claim result == (name == top or name.bytes.starts_with(top.bytes + ['/']))
+
   name.starts_with(top) and (name.size == top.size or name[top.size] == '/')
 }
 
@@ -23,5 +25,10 @@ pub fn Choice.has(self, name: Str) -> Bool {
 
 // Whether this name, or any that could be below it, is chosen.
 pub fn Choice.reaches(self, top: Str) -> Bool {
+  // A search that passes over what isn't reached misses nothing that's chosen.
+  claim every name: Text {
+    if @has(name) and is_within(name, top) { result }
+  }
+
   @has(top) or @only.any(option => is_within(named_by(option), top) and @has(named_by(option)))
 }

@@ -5,7 +5,16 @@ pub type Image { pub readonly files: Map<List<u8>, List<Text>> = Map() }
 
 pub fn Image.new() -> Image { Image {} }
 
+pub spec fn Image.holds(self, name: Str, bytes: [u8]) -> Bool {
+  @files.get(bytes) is some(names) and names.has(name)
+}
+
 pub fn Image.add(edit self, name: Str, take bytes: List<u8>) {
+  claim every other: Text, contents: List<u8> {
+    @holds(other, contents)
+      == ((old self).holds(other, contents) or (other == name and contents == bytes))
+  }
+
   @files.get_or_insert(bytes, []).push(name)
 }
 

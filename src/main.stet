@@ -280,6 +280,9 @@ fn run(command: Command) -> u8 {
   claim write_output.calls.size <= 1
   claim if write_output returned _ { succeeds and result == exit_success }
   claim before write_output(_, _) { check_not_input returned _ }
+  claim write_output.calls.size + save_tree.calls.size <= 1
+  claim if save_tree returned _ { succeeds and result == exit_success }
+  claim before save_tree(_, _, _) { io.exists returned false and io.is_within returned false }
 
   // A warning comes too late to change the file or the exit code.
   claim before warn(_, _) { command is :build(_, _) and write_output returned _ }

@@ -3,6 +3,8 @@ import system
 
 // The stand-ins don't sort as their bytes do.
 pub fn sorted(names: Set<Text>) -> List<Text> {
+  claim result.size == names.size and every name: Text { result.has(name) == names.has(name) }
+
   names.keys().sorted_by(name => system.raw_name_bytes(name))
 }
 

@@ -35,10 +35,27 @@ CompareTree is cli.Cli {
 }
 
 fn load_zone(source: Tree, name: Str) -> tzif.File {
+  claim if succeeds { tzif.is_readable(result.contents().zone.rule) }
+  claim if succeeds { (result.wide is not none) == (result.narrow.version > 1) }
+
   decode(source.read(name), source.full_name(name))
 }
 
 fn trim_tree(folder: cli.File, options: TrimTree) -> u8 {
+  claim before save_tree(saved, _, _) {
+    any Tree.inventory(_, asked) returned found {
+      asked.only == options.only and asked.except == options.except and every name: Text {
+        found.zones.has(name) == any bytes: List<u8> { saved.holds(name, bytes) }
+      }
+    }
+  }
+
+  claim before save_tree(saved, _, _) {
+    every name: Text, bytes: List<u8> {
+      if saved.holds(name, bytes) { is_trimmed_copy(bytes, name, options) }
+    }
+  }
+
   trees = [Tree.open(folder.path())]
   check_new_folder(options.out, folder)
   choice = Choice { only: options.only, except: options.except }
@@ -60,10 +77,40 @@ fn check_new_folder(out: cli.File, source: cli.File) {
   }
 }
 
+// Whether the bytes are a trimmed copy of the zone that was loaded by this name.
+spec fn is_trimmed_copy(bytes: [u8], name: Str, options: TrimTree) -> Bool {
+  any load_zone(_, loaded) returned original {
+    trimmed = trim.trim(original.contents(), Span.of_years(options.from, options.to))
+    loaded == name
+      and tzif.spells(bytes, trimmed)
+      and if options.fat or original.narrow.version == 1 { tzif.spells_twice(bytes, trimmed) }
+  }
+}
+
 fn trim_zones(source: Tree, chosen: [Text], options: TrimTree) -> Image {
+  claim if succeeds {
+    every name in chosen {
+      any bytes: List<u8> { result.holds(name, bytes) }
+    }
+  }
+
+  claim if succeeds {
+    every name: Text, bytes: List<u8> {
+      if result.holds(name, bytes) { chosen.has(name) and is_trimmed_copy(bytes, name, options) }
+    }
+  }
+
   years = Span.of_years(options.from, options.to)
   var trimmed = Image()
-  for name in chosen {
+  for at, name in chosen {
+    invariant every done in chosen[..at] {
+      any held: List<u8> { trimmed.holds(done, held) }
+    }
+
+    invariant every done: Text, held: List<u8> {
+      if trimmed.holds(done, held) { chosen.has(done) and is_trimmed_copy(held, done, options) }
+    }
+
     original = load_zone(source, name)
     bytes = trimmed_bytes(original, years, options.fat) catch e {
       fail FileError { name: source.full_name(name), problem: "{e}" }
@@ -76,6 +123,12 @@ fn trim_zones(source: Tree, chosen: [Text], options: TrimTree) -> Image {
 }
 
 fn trimmed_bytes(original: tzif.File, years: Span, is_fat: Bool) -> List<u8> {
+  proved require tzif.is_readable(original.contents().zone.rule)
+  claim if succeeds { tzif.spells(result, trim.trim(original.contents(), years)) }
+  claim if succeeds and (is_fat or original.narrow.version == 1) {
+    tzif.spells_twice(result, trim.trim(original.contents(), years))
+  }
+
   layout: tzif.Layout = if is_trimmed_fat(original, is_fat) { :fat } else { :slim }
   tzif.encode(trim.trim(original.contents(), years), layout)
 }

@@ -3,6 +3,8 @@ part of main
 // Makes a new folder, which appears whole or not at all. It's built under a hidden name, and the
 // report is printed before it's renamed, so that a lost report leaves nothing to take back.
 fn save_tree(trimmed: Image, out: cli.File, report_bytes: [u8]) {
+  claim before take_back(_) { is_saved returned true }
+
   var waiting = trimmed.entries(), is_reported = false
   waiting.reverse()
   keep = file_trees.Preserve { times: false }
