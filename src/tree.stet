@@ -4,7 +4,7 @@ import io
 import system
 import ./choice { Choice, covers }
 
-pub type Tree { path: Path, folder: io.Folder }
+pub type Tree { pub readonly path: Path, folder: io.Folder }
 
 // The names of the chosen things in a tree, other than its folders.
 pub data Inventory { zones: Set<Text> = Set(), skipped: Set<Text> = Set() }
@@ -30,6 +30,12 @@ pub fn Tree.read(self, name: Str) -> List<u8> { @open_file(name).read_all() }
 
 // What isn't chosen mustn't fail a run, so it isn't even looked up, as `io.walk` would do.
 pub fn Tree.inventory(self, choice: Choice) -> Inventory {
+  claim if succeeds {
+    every name: Text {
+      if result.zones.has(name) or result.skipped.has(name) { choice.has(name) }
+    }
+  }
+
   var found = Inventory {}, waiting = @folder.list_names()
   while waiting.pop() is some(name) {
     if not choice.reaches(name) { continue }

@@ -134,30 +134,109 @@ fn trimmed_bytes(original: tzif.File, years: Span, is_fat: Bool) -> List<u8> {
 }
 
 fn compare_trees(left: cli.File, right: cli.File, options: CompareTree) -> u8 {
+  // Nothing is printed until every zone is known to be valid.
+  claim before print_mismatches(listed) {
+    any find_mismatches returned found { listed == found }
+  }
+
+  claim if succeeds {
+    any find_mismatches returned found {
+      result == if found.is_empty() { 0 } else { 1 }
+    }
+  }
+
   choice = Choice { only: options.only, except: options.except }
   trees = [Tree.open(left.path()), Tree.open(right.path())]
   in_left = trees[0].inventory(choice).zones
   in_right = trees[1].inventory(choice).zones
-  chosen = in_left.union(in_right)
-  tree.check_choice(choice, trees, chosen)
+  tree.check_choice(choice, trees, in_left.union(in_right))
+  mismatches = find_mismatches(trees, in_left, in_right, options)
+  print_mismatches(mismatches)
+  if mismatches.is_empty() { exit_success } else { exit_no_match }
+}
 
-  years = Span.of_years(options.from, options.to)
-  var mismatches = List<(Text, Mismatch)>()
-  for name in names.sorted(chosen) {
-    a: Zone? = if in_left.has(name) { load_zone(trees[0], name).contents().zone } else { none }
-    b: Zone? = if in_right.has(name) {
-      chosen_contents(load_zone(trees[1], name), options.narrow).zone
-    } else {
-      none
-    }
-
-    if Mismatch.between(a, b, years) is some(mismatch) { mismatches.push((name, mismatch)) }
+fn find_mismatches(
+  trees: [Tree; 2],
+  in_left: Set<Text>,
+  in_right: Set<Text>,
+  options: CompareTree,
+) -> List<(Text, Mismatch)> {
+  claim before mismatch_at(name, _, is_in_left, is_in_right, _) {
+    is_in_left == in_left.has(name)
+      and is_in_right == in_right.has(name)
+      and (is_in_left or is_in_right)
   }
 
-  // Nothing is printed until every zone is known to be valid.
+  claim if succeeds {
+    every name: Text {
+      if in_left.has(name) or in_right.has(name) { mismatch_at(name) returned _ }
+    }
+  }
+
+  claim if succeeds { are_all_mismatches(result) }
+
+  var mismatches = List<(Text, Mismatch)>()
+  ordered = names.sorted(in_left.union(in_right))
+  for at, name in ordered {
+    invariant every done in ordered[..at] { mismatch_at(done) returned _ }
+    invariant are_all_mismatches(mismatches)
+
+    found = mismatch_at(name, trees, in_left.has(name), in_right.has(name), options)
+    if found is some(mismatch) { mismatches.push((name, mismatch)) }
+  }
+
+  mismatches
+}
+
+// Whether the list has each mismatch that was found so far, and no other.
+spec fn are_all_mismatches(listed: [(Text, Mismatch)]) -> Bool {
+  (every mismatch_at(name) returned found {
+    if found is some(mismatch) {
+      any line in listed { line.0 == name and line.1 == mismatch }
+    }
+  })
+    and every line in listed {
+      any mismatch_at(name) returned found { name == line.0 and found == line.1 }
+    }
+}
+
+fn mismatch_at(
+  name: Str,
+  trees: [Tree; 2],
+  is_in_left: Bool,
+  is_in_right: Bool,
+  options: CompareTree,
+) -> Mismatch? {
+  claim if succeeds and is_in_left != is_in_right {
+    result == if is_in_left { Mismatch.only_in_left } else { Mismatch.only_in_right }
+  }
+
+  claim if succeeds and is_in_left and is_in_right {
+    any load_zone(left_tree, left_name) returned left {
+      any load_zone(right_tree, right_name) returned right {
+        years = Span.of_years(options.from, options.to)
+        checked = if options.narrow { right.narrow.contents } else { right.contents() }
+        left_tree.path == trees[0].path
+          and left_name == name
+          and right_tree.path == trees[1].path
+          and right_name == name
+          and (result is none)
+            == compare.agree(left.contents().zone, checked.zone, years.first, years.last)
+      }
+    }
+  }
+
+  var a: Zone? = none, b: Zone? = none
+  if is_in_left { a = load_zone(trees[0], name).contents().zone }
+  if is_in_right {
+    b = chosen_contents(load_zone(trees[1], name), options.narrow).zone
+  }
+
+  Mismatch.between(a, b, Span.of_years(options.from, options.to))
+}
+
+fn print_mismatches(mismatches: [(Text, Mismatch)]) {
   io.with_stdout(
     add => for (name, mismatch) in mismatches { add(system.raw_name_bytes("{name}: {mismatch}\n")) }
   )
-
-  if mismatches.is_empty() { exit_success } else { exit_no_match }
 }
