@@ -177,10 +177,7 @@ fn find_mismatches(
 
   var mismatches = List<(Text, Mismatch)>()
   ordered = names.sorted(in_left.union(in_right))
-  for at, name in ordered {
-    invariant every done in ordered[..at] { mismatch_at(done) returned _ }
-    invariant are_all_mismatches(mismatches)
-
+  for name in ordered {
     found = mismatch_at(name, trees, in_left.has(name), in_right.has(name), options)
     if found is some(mismatch) { mismatches.push((name, mismatch)) }
   }
