@@ -24,3 +24,8 @@ awk 'BEGIN {
 "$PROGRAM" compare --32-bit large large --to 2037
 test "$("$PROGRAM" to-local large 400000-07-01T00:00Z)" = '400000-07-01T01:00:00+01:00 BBB dst'
 test "$("$PROGRAM" to-utc large 400000-10-27T01:30 | wc -l)" -eq 2
+mkdir tree
+cp large tree
+"$PROGRAM" trim-tree tree -o image
+cmp small image/large
+"$PROGRAM" compare-tree tree image
