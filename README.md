@@ -52,13 +52,37 @@ With `--32-bit`, the second file is read by its 32-bit section alone, to show wh
 
 `build` and `trim` leave the 32-bit section empty to save space. **If your device reads only that section, add `--fat`,** which fills it in as far as January 2038. A version 1 file has only that section, so `trim` treats it as if you'd given `--fat`. The result has a later version, so **trimming it again needs `--fat`.**
 
-The exit code is 0 for success, 1 if the files disagree or the local time is skipped, and 2 for an invalid file or any other trouble, such as output lost to a full disk. A closed pipe, as after `| head`, ends a command quietly with 141. NOTES.md has the finer rules.
+**Trim a tree** into a new folder, with `--from`, `--to` and `--fat` as for `trim`. Zones whose trimmed bytes are equal become hard links to one file, and the last line counts each such file once. The folder appears whole or not at all. It mustn't exist yet or be inside the source, and its parent has to exist.
+
+    $ tztrim trim-tree /usr/share/zoneinfo -o image --from 2027 --to 2040 \
+        --except right --except posix --except localtime
+    skipped iso3166.tab
+    skipped leap-seconds.list
+    skipped leapseconds
+    skipped tzdata.zi
+    skipped zone.tab
+    skipped zone1970.tab
+    zones 599, files 129, bytes 17306
+
+**Compare two trees,** with `--from`, `--to` and `--32-bit` as for `compare`. This lists each zone that only one tree has, and the first difference of each that disagrees. So checking the image prints nothing, unless you ask about more than was kept.
+
+    $ tztrim compare-tree /usr/share/zoneinfo image --from 2027 --to 2040 \
+        --except right --except posix --except localtime
+    $ tztrim compare-tree /usr/share/zoneinfo image --from 2026 --only Europe/Paris --only localtime
+    Europe/Paris: 2026-03-29T01:00:00Z to 2026-10-25T00:59:59Z: +02:00 CEST dst | +01:00 CET
+    localtime: only in left
+
+A tree's zones are its regular files that begin with `TZif`, and its symbolic links to such files, wherever those are. Anything else but a folder is skipped, including a link to a folder. `--only NAME` and `--except NAME` cover that name and all below it. Both can be repeated, and `--except` wins. It's trouble if an `--only` covers no zone, if no zone is chosen, or if anything chosen is an invalid zone or can't be read.
+
+The exit code is 0 for success, 1 if the files or trees disagree or the local time is skipped, and 2 for an invalid file or any other trouble, such as output lost to a full disk. A closed pipe, as after `| head`, ends a command quietly with 141, except that `trim-tree` fails with 2 and makes nothing. NOTES.md has the finer rules.
 
 ## Limits
 
 `build` and `trim` refuse to write over their input. But **`build` can't tell that a list which is piped in, partly read or opened with `<>` is its own output, and will replace it.**
 
 An abbreviation may be of any length. With absurdly long ones, reading a file can take 256 times its size in memory, and comparing two 1 MB files takes a second, which grows with the square of their size.
+
+`trim-tree` fails if more zones are equal than the disk allows hard links to one file, which is 65,000 on ext4. A killed run may leave a hidden `.partial-tree-of-…` folder beside its output, until the next run makes that output, and a chosen zone inside a folder with such a name is refused. Where a tree's paths are longer than the system's 4,095 bytes, reading is slow, and a symbolic link can't be read.
 
 ## Other readers
 
@@ -92,7 +116,7 @@ These are proved for every zone and every 64-bit instant.
 - Any file that `build` or `trim` saves is accepted by tztrim, and reads back with the same types, transitions, rule and leap seconds that were saved. With `--fat`, or if it was trimmed from a version 1 file, its 32-bit section gives the same answers wherever its times reach.
 - A built file gives the answers of the list as it was parsed. For a list with a rule and no transitions, that only holds from 2^59 seconds before 1970 on, and its `initial` line applies before then.
 - A zone is accepted just when its transitions are strictly in order and its rule agrees with the last one. No file makes the reader panic or loop forever, though a huge one could use up memory.
-- A run saves at most one file, and doesn't fail once it has.
+- A run saves at most one file or tree, and doesn't fail once that save has succeeded.
 - Only `build` warns, and only after its file is saved. It decides to just when the rule has daylight-saving time and one of the three reasons holds. Telling which dates are misread, and printing the line, are only tested.
 
 **Trimming**
@@ -106,6 +130,10 @@ These are proved for every zone and every 64-bit instant.
 - A local time yields exactly the instants at which the clocks show it, in order: both for a repeated time, and none for a skipped one.
 - Each difference that a comparison lists is real, inside the span, and as long as it can be there. They're in order and don't overlap, and none is missed before the point where it says there are more. With `--32-bit`, that holds of the first file and the second's 32-bit section.
 
+**Trees**
+- The tree that `trim-tree` sets out to save has exactly the zones that its search found, and the search finds none that isn't chosen. Each name's bytes read back as the zone that was read by that name, trimmed as above, and so does its 32-bit section with `--fat` or from a version 1 file. That the search finds every chosen zone, and putting the tree on the disk, are only tested.
+- Given the zones that were found in two trees, `compare-tree` picks for its list just those that one side lacks or that disagree within the years. Unless it meets trouble, it exits with 1 just when there are any. Their order and their printing are only tested.
+
 **Checked at run time.** The writer stops with a panic, before anything is saved, if an abbreviation has a zero byte or was laid out beyond reach, or if a 32-bit time is out of range. It checks that each time converts back from leap seconds, and fails if one doesn't.
 
 **Only tested**
@@ -114,5 +142,7 @@ These are proved for every zone and every 64-bit instant.
 - That the writer accepts all that it should, including any abbreviations that can fit, and picks the right version. The proofs only cover the files that it does write.
 - That each kind of damage is refused with its reason, and that files from other writers are read correctly.
 - That an output can't replace its input, that lost output is reported, that a warning stays out of the file and may be lost without harm, and that a save which fails partway leaves the old file.
+- What counts as a zone in a tree, each refusal, the hard links and permissions, and that the bytes are the same as `trim`'s. A script sets odd trees and the installed one against a plain model.
+- That a tree appears whole or not at all, replaces nothing, and leaves nothing if the run fails. Simulations try kills, power cuts, a failing disk and two runs at once.
 - Which rules other readers misread, and when a trimmed file needs its markers. One script rebuilds and trims every zone that's installed. Another builds and trims 300 made-up lists, and needs no installed zones. Both check the results with the C library's reader and Python's.
-- Speed. A third script takes a million transitions through each command. slow/memory.py, which is run by hand, measures memory.
+- Speed. Scripts take a million transitions through each command, and 10,000 zones through those for trees. slow/memory.py, which is run by hand, measures memory.
