@@ -165,6 +165,7 @@ test "whichever change to the disk fails, the exit code says whether the tree is
 }
 
 test "a tree appears whole or not at all" with scenarios {
+  set_time_limit(120s)
   with_tree(() => check_all_or_nothing("trim-tree in --from 2027 -o out"))
 }
 
