@@ -1,7 +1,7 @@
 # Notes
 
 ## Open questions
-None.
+- Should `--merge` join alike zones even where a name would lose something that `trim` promises? `compare` doesn't see leap seconds, the 32-bit section, the hours where a year on local clocks sticks out of UTC's, or what other readers misread. Rule 11 covers those, so for now it comes first, at the cost of a file in each such case.
 
 ## Rules that must always hold
 1. Within the kept span, a trimmed file gives exactly the same offset and abbreviation as the original.
@@ -17,6 +17,8 @@ None.
 11. A trimmed tree has exactly the chosen zones, and each name keeps every promise that `trim` makes about that name's original.
 12. `compare-tree` lists every chosen zone that's missing from one side or disagrees within the years, and no other.
 13. `trim-tree` never changes a file that was there before, and a failed run leaves nothing new.
+14. With `--merge`, an image has the same names as without it, and never more files or more bytes.
+15. The same zones and options always give the same image, in whatever order the disk lists them.
 
 ## Other rules
 - Two transitions at the same instant are out of order. `build` never sorts a list.
@@ -46,3 +48,6 @@ None.
 - `trim-tree` prints its report just before FOLDER appears, so only the exit code says that it did. A report that's lost to a closed pipe fails the run with 2.
 - If the disk fails to sync FOLDER's name, `trim-tree` takes FOLDER away again and exits with 2.
 - A killed `trim-tree` may leave a hidden `.partial-tree-of-…` folder beside FOLDER, which the next run that makes FOLDER removes.
+- With `--merge`, chosen zones are alike if `compare` finds no difference between their originals in the years. Each gets the smallest of the files that they'd have had without it, and of equally small ones, that of the name which sorts first by bytes.
+- Where that file would break rule 11 for a zone, the zone gets the smallest of the image's files that doesn't, which may be its own. So a version 1 zone only takes a file with a full 32-bit section, though it may lend its own to any zone.
+- For a shared file, rule 11 is about what it answers within the years, and its leap table. Its closing rule, its markers and its transitions are those of the zone that lent it.
