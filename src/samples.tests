@@ -94,3 +94,35 @@ pub fn probes(zone: Zone) -> List<Instant> {
   edges.flat_map(edge => [-1, 0, 1].filter_map(step => edge.checked_add(step)))
     + [Int.min_value(), Int.max_value()]
 }
+
+pub type Hour = Int where -6 <= it <= 11
+
+// A generated zone whose transitions are all within hours of the start or the end of 2001.
+pub data EdgeSample { initial: Kind, at_start: List<(Hour, Kind)>, at_end: List<(Hour, Kind)> }
+
+pub fn EdgeSample.zone(self) -> Zone {
+  var transitions = List<Transition>()
+  for (new_year, changes) in [(new_year_2001, @at_start), (new_year_2002, @at_end)] {
+    for (hour, kind) in changes {
+      transitions.push(Transition { at: new_year - hour * 3600, to: kind.time_type() })
+    }
+  }
+
+  transitions.sort_by(transition => transition.at)
+  transitions.dedup_by(transition => transition.at)
+  Zone.checked(@initial.time_type(), transitions, none)
+}
+
+const new_year_2001 = 978_307_200
+const new_year_2002 = 1_009_843_200
+
+// A plain model of what `trim` keeps of such a zone for 2001: each hour around either New Year that
+// is in that year in UTC or on the zone's clocks, with its type.
+pub fn kept_hours(zone: Zone) -> List<(Instant, TimeType)> {
+  hours = [new_year_2001, new_year_2002].flat_map(
+    new_year => List.filled_by(25, hour => new_year + (hour - 12) * 3600)
+  )
+  hours.map(hour => (hour, zone.type_at(hour))).filter(((hour, shown)) => {
+    [hour, hour + shown.offset].any(time => new_year_2001 <= time < new_year_2002)
+  })
+}

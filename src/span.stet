@@ -1,5 +1,5 @@
 import ./calendar { Date, start_of_year }
-import ./times { Instant }
+import ./times { Instant, Offset }
 
 // A stretch of time that includes both of its ends, so that it can reach the last 64-bit instant.
 pub data Span { first: Instant, last: Instant } where first <= last
@@ -30,6 +30,18 @@ pub fn is_in_order(from: WholeYear?, to: WholeYear?) -> Bool {
 }
 
 pub fn Span.has(self, instant: Instant) -> Bool { @first <= instant <= @last }
+
+// Returns the part of this span in which a clock with that offset shows a time in the years.
+pub fn Span.showing(self, years: Span, offset: Offset) -> Span? {
+  claim every instant: Instant {
+    (result is some(shown) and shown.has(instant))
+      == (@has(instant) and years.first <= instant + offset <= years.last)
+  }
+
+  first = max(i128(@first), i128(years.first) - offset)
+  last = min(i128(@last), i128(years.last) - offset)
+  if first <= last { Span { first: Int(first), last: Int(last) } } else { none }
+}
 
 pub Span is Shown {
   fn text(self) -> Text {
