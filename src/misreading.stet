@@ -1,4 +1,7 @@
 // Why other readers may get a rule's daylight-saving time wrong. README.md has the details.
+import ./kept_years { is_kept }
+import ./span { Span }
+import ./times { Instant }
 import ./tzif { Contents }
 
 pub table Reason | text: Str {
@@ -30,4 +33,57 @@ pub fn warning(contents: Contents) -> Text? {
   if found.is_empty() { return none }
   because = found.map(reason => reason.text).join(" and ")
   "other readers may misread the rule, since {because}: list the transitions that matter"
+}
+
+// Whether the file leaves this instant to a rule that other readers may get wrong there.
+spec fn is_doubtful(contents: Contents, instant: Instant) -> Bool {
+  contents.zone.rule is some(rule)
+    and rule.has_daylight()
+    and (every transition in contents.zone.transitions { transition.at <= instant })
+    and (instant < 0
+      or contents.leaps.records.size > 0
+      or not rule.is_portable
+      or contents.zone.transitions.size == 0)
+}
+
+fn doubtful_span(contents: Contents) -> Span? {
+  claim every instant: Instant {
+    (result is some(span) and span.has(instant)) == is_doubtful(contents, instant)
+  }
+
+  zone = contents.zone
+  rule = try zone.rule
+  if not rule.has_daylight() { return none }
+  first = zone.settles_at()
+  if contents.leaps.records.size > 0 or not rule.is_portable or zone.transitions.is_empty() {
+    return Span { first, last: Int.max_value() }
+  }
+
+  if first < 0 { Span { first, last: -1 } } else { none }
+}
+
+pub spec fn adds_no_doubt(lent: Contents, own: Contents, years: Span) -> Bool {
+  every instant: Instant {
+    if is_kept(lent.zone, years, instant) and is_doubtful(lent, instant) {
+      is_doubtful(own, instant)
+    }
+  }
+}
+
+// Whether other readers can be trusted with `lent` wherever in the years they can with `own`.
+pub fn is_read_as_well(lent: Contents, own: Contents, years: Span) -> Bool {
+  claim if result { adds_no_doubt(lent, own, years) }
+
+  rule = lent.zone.rule else return true
+  doubtful = doubtful_span(lent) else return true
+  for offset in rule.offsets() + [0] {
+    kept = doubtful.showing(years, offset) else continue
+    already = doubtful_span(own) else return false
+    if not already.has(kept.first) or not already.has(kept.last) { return false }
+
+    // Where only glibc went wrong, unusual dates could mislead Python too.
+    if not rule.is_portable and own.zone.rule?.is_portable == true { return false }
+  }
+
+  true
 }

@@ -39,3 +39,43 @@ test "each kind of date that README.md lists gets a warning" {
 
   expect named("rule EST5EDT,{dates}") == "1970 dates"
 }
+
+fn lends(lent: Str, own: Str, from: Int, to: Int) -> Bool {
+  files = [lent, own].map(lines => listing.parse("initial -05:00 EST\n{lines}"))
+  is_read_as_well(files[0], files[1], Span.of_years(from, to))
+}
+
+// Lists a transition as this year starts, and leaves all that follows to the rule.
+fn ruled_from(year: Int, rule: Str = us_rule) -> Text {
+  "{year}-01-01T12:00Z -05:00 EST\nrule {rule}"
+}
+
+test "a rule can't stand in for transitions before 1970" {
+  expect not lends(ruled_from(1950), ruled_from(1965), 1964, 1980)
+  expect not lends(ruled_from(1950), ruled_from(1975), 1969, 1980)
+  expect lends(ruled_from(1965), ruled_from(1950), 1964, 1980)
+  expect lends(ruled_from(1950), ruled_from(1965), 1966, 1980)
+  expect lends(ruled_from(1950), ruled_from(1975), 1970, 1980)
+  expect lends(ruled_from(1950), ruled_from(1975), 1900, 1949)
+  expect lends(ruled_from(1950, "EST5"), "", 1900, 1980)
+}
+
+test "a rule can't stand in for transitions if it has unusual dates or leap seconds" {
+  (rule, leap) = each(("EST5EDT,J59,J300", ""), (us_rule, "\nleap 78796800 1"))
+  (early, late) = (ruled_from(2000, rule) + leap, ruled_from(2010, rule) + leap)
+  expect not lends(early, late, 2009, 2020)
+  expect lends(early, late, 2011, 2020) and lends(late, early, 2009, 2020)
+}
+
+test "a rule is doubted in the last hours of a year on the zone's clocks" {
+  odd = "2002-01-01T04:59:59Z -04:00 EDT dst\nrule EST5EDT,0/0,J365/25"
+  expect not lends(odd, "", 2001, 2001)
+  expect lends(odd.replace("04:59:59", "05:00:00"), "", 2001, 2001)
+}
+
+test "unusual dates can't stand in for usual ones, even before 1970" {
+  (odd, usual) = (ruled_from(1950, "EST5EDT,59,J300"), ruled_from(1950, "EST5EDT,J60,J300"))
+  expect not lends(odd, usual, 1961, 1961) and lends(usual, odd, 1961, 1961)
+}
+
+expect not lends("rule {us_rule}", ruled_from(1950), 2000, 2000)
