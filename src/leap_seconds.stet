@@ -5,6 +5,8 @@ import ./times { Instant }
 // From the file's time `occurrence` on, its times are `correction` seconds ahead of UTC's.
 pub data Leap { occurrence: Int, correction: i32 }
 
+pub Leap is Ordered
+
 pub type LeapSeconds { pub readonly records: List<Leap> }
   claim are_valid(@records)
 

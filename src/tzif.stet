@@ -31,6 +31,9 @@ pub fn File.contents(self) -> read Contents {
   if @wide is some(wide) { wide.contents } else { @narrow.contents }
 }
 
+// For a file that `encode` wrote, this tells whether its layout was fat.
+pub fn File.is_fat(self) -> Bool { not @narrow.contents.zone.transitions.is_empty() }
+
 // A file that's written is accepted, and each of its sections says what it was meant to. This is
 // only here to be proved. Every rule meets the condition, by `rule.every_rule_reads_back`.
 pub fn reads_back(contents: Contents, layout: Layout) -> Bool {
