@@ -11,7 +11,9 @@ import ./choice { Choice }
 import ./compare
 import ./convert
 import ./image { Image }
+import ./kept_years
 import ./listing
+import ./merge
 import ./mismatch { Mismatch }
 import ./misreading
 import ./names

@@ -8,6 +8,7 @@ data TrimTree {
   except: List<Text>,  // leave out this name and all below it
   out: cli.File,       // the folder to make
   fat: Bool,           // fill in the 32-bit sections too, for old readers
+  merge: Bool,         // let zones that are alike in the kept years share their smallest file
 } where span.is_in_order(from, to), "--from is after --to"
 
 data CompareTree {
@@ -52,7 +53,13 @@ fn trim_tree(folder: cli.File, options: TrimTree) -> u8 {
 
   claim before save_tree(saved, _, _) {
     every name: Text, bytes: List<u8> {
-      if saved.holds(name, bytes) { is_trimmed_copy(bytes, name, options) }
+      if saved.holds(name, bytes) and not options.merge { is_trimmed_copy(bytes, name, options) }
+    }
+  }
+
+  claim before save_tree(saved, _, _) {
+    every name: Text, bytes: List<u8> {
+      if saved.holds(name, bytes) and options.merge { keeps_promises(bytes, name, options) }
     }
   }
 
@@ -61,7 +68,10 @@ fn trim_tree(folder: cli.File, options: TrimTree) -> u8 {
   choice = Choice { only: options.only, except: options.except }
   chosen = trees[0].inventory(choice)
   tree.check_choice(choice, trees, chosen.zones)
-  trimmed = trim_zones(trees[0], names.sorted(chosen.zones), options)
+  var trimmed = trim_zones(trees[0], names.sorted(chosen.zones), options)
+  if options.merge {
+    trimmed = merge.merge(trimmed, Span.of_years(options.from, options.to))
+  }
 
   var lines = ""
   for name in names.sorted(chosen.skipped) { lines.add("skipped {name}\n") }
@@ -84,6 +94,20 @@ spec fn is_trimmed_copy(bytes: [u8], name: Str, options: TrimTree) -> Bool {
     loaded == name
       and tzif.spells(bytes, trimmed)
       and if options.fat or original.narrow.version == 1 { tzif.spells_twice(bytes, trimmed) }
+  }
+}
+
+// Whether the bytes do all that `trim` promises for the zone that was loaded by this name.
+spec fn keeps_promises(bytes: [u8], name: Str, options: TrimTree) -> Bool {
+  any load_zone(_, loaded) returned original {
+    years = Span.of_years(options.from, options.to)
+    loaded == name and any lent: Contents {
+      tzif.spells(bytes, lent)
+        and kept_years.agree(lent.zone, original.contents().zone, years)
+        and lent.leaps == original.contents().leaps
+        and misreading.adds_no_doubt(lent, trim.trim(original.contents(), years), years)
+        and if options.fat or original.narrow.version == 1 { tzif.spells_twice(bytes, lent) }
+    }
   }
 }
 

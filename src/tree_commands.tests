@@ -130,12 +130,82 @@ test "trim-tree writes the bytes that trim does" with scenarios {
   })
 }
 
+const summer_2030 = "2030-03-31T01:00:00Z +02:00 CEST dst\n2030-10-27T01:00:00Z +01:00 CET"
+
+fn with_alike_zones(scene: fn()) {
+  scenarios.run(main, autostart: false, () => {
+    write_zone("in/Europe/Paris", paris)
+    write_zone("in/Europe/Berlin", "initial +03:00 CEMT dst\n@67108864 +01:00 CET\n{cet_rule}")
+    write_zone("in/Europe/Rome", "initial +01:00 CET\n{summer_2030}\nrule CET-1")
+    write_zone("in/Africa/Algiers", "initial +00:00 WET\n@33554432 +01:00 CET\nrule CET-1")
+    write_zone("in/Africa/Lagos", "initial +00:00 WET\n@33554432 +01:00 WAT\nrule WAT-1")
+    write_file("in/zone.tab", "FR\t+4852+00220\tEurope/Paris\n")
+    scene()
+  })
+}
+
+fn reported(summary: Str) -> CommandResult {
+  CommandResult { stdout: "skipped zone.tab\n{summary}\n" }
+}
+
+test "--merge stores zones that are alike as one file" with scenarios {
+  with_alike_zones(() => {
+    command = "trim-tree in --from 2027 --to 2040"
+    expect run_command("{command} -o plain") == reported("zones 5, files 5, bytes 649")
+    expect run_command("{command} --merge -o out") == reported("zones 5, files 4, bytes 507")
+    expect run_command("compare-tree in out --from 2027 --to 2040") == CommandResult {}
+
+    // This is Berlin's file, which is as small as Paris's and sorts first.
+    expect listed("out/Europe/Paris")
+      == "initial +01:00 CET\n2026-12-31T21:00:00Z +01:00 CET\n{cet_rule}"
+  })
+}
+
+test "--merge shares the smallest file of the zones that are chosen" with scenarios {
+  with_alike_zones(() => {
+    command = "trim-tree in --from 2030 --to 2030 --merge"
+    expect run_command("{command} -o year") == reported("zones 5, files 3, bytes 365")
+    expect listed("year/Europe/Berlin") == "initial +01:00 CET\n{summer_2030}\nrule CET-1"
+    expect run_command("{command} --except Europe/Rome -o few")
+      == reported("zones 4, files 3, bytes 366")
+    expect run_command("{command} --only Europe/Paris --only Europe/Berlin -o two").stdout
+      == "zones 2, files 1, bytes 142\n"
+  })
+}
+
+test "--merge works with --fat" with scenarios {
+  with_alike_zones(() => {
+    years = "--from 2031 --to 2035"
+    expect run_command("trim-tree in {years} --merge --fat -o fat")
+      == reported("zones 5, files 3, bytes 471")
+    expect run_command("compare-tree in fat {years} --32-bit") == CommandResult {}
+  })
+}
+
+test "a version 1 zone keeps its 32-bit section when others are merged" with scenarios {
+  with_alike_zones(() => {
+    write_file("in/old", version_1_bytes())
+    years = "--from 2030 --to 2030"
+    expect run_command("trim-tree in {years} --merge -o out").stdout.contains("zones 6, files 4,")
+    expect run_command("compare --32-bit in/old out/old {years}") == CommandResult {}
+  })
+}
+
+test "only trim-tree takes --merge" with scenarios {
+  with_tree(() => {
+    expect run_command("trim-tree --help").stdout.contains("--merge")
+    refused = run_command("{each("trim ny -o out", "compare ny ny", "compare-tree in in")} --merge")
+    expect refused.exit_code == 2 and refused.stderr.contains("--merge")
+  })
+}
+
 test "a trim-tree that's refused leaves nothing" with scenarios {
   with_tree(() => {
     write_file("in/Europe/Rome", "TZif")
-    expect run_command("trim-tree in -o out")
+    trim_tree = each("trim-tree in", "trim-tree in --merge")
+    expect run_command("{trim_tree} -o out")
       == trouble("\"in/Europe/Rome\": invalid file: the file is cut short")
-    command = "trim-tree in --except Europe/Rome --except right"
+    command = "{trim_tree} --except Europe/Rome --except right"
     expect run_command("{command} --only Etc --only Europe/Pari -o out")
       == trouble("--only \"Europe/Pari\" covers no zone")
     for taken in ["in", "in/zone.tab", "."] {
@@ -167,6 +237,13 @@ test "whichever change to the disk fails, the exit code says whether the tree is
 test "a tree appears whole or not at all" with scenarios {
   set_time_limit(120s)
   with_tree(() => check_all_or_nothing("trim-tree in --from 2027 -o out"))
+}
+
+test "a merged tree appears whole or not at all" with scenarios {
+  set_time_limit(120s)
+  with_alike_zones(
+    () => check_all_or_nothing("trim-tree in --from 2027 --only Europe --merge -o out")
+  )
 }
 
 test "of two runs that make the same tree, only one succeeds" with scenarios {
