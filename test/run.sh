@@ -29,3 +29,11 @@ cp large tree
 "$PROGRAM" trim-tree tree -o image
 cmp small image/large
 "$PROGRAM" compare-tree tree image
+
+# With leap seconds, all of the million are kept. These two differ only in how the rule is spelled.
+mkdir twins
+echo 'leap 78796800 1' >> large.txt
+"$PROGRAM" build large.txt -o twins/short
+sed 's/^rule AAA0/rule AAA+0/' large.txt | "$PROGRAM" build - -o twins/long
+"$PROGRAM" trim-tree twins --merge -o merged
+cmp twins/short merged/long
