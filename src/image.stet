@@ -2,6 +2,7 @@
 
 // Each distinct file's bytes, with all of its names.
 pub type Image { pub readonly files: Map<List<u8>, List<Text>> = Map() }
+  claim every _, names in @files { names.size > 0 }
 
 pub fn Image.new() -> Image { Image {} }
 
@@ -16,6 +17,16 @@ pub fn Image.add(edit self, name: Str, take bytes: List<u8>) {
   }
 
   @files.get_or_insert(bytes, []).push(name)
+}
+
+pub fn Image.add_all(edit self, names: [Text], take bytes: List<u8>) {
+  require names.size > 0
+  claim every name: Text, contents: List<u8> {
+    @holds(name, contents)
+      == ((old self).holds(name, contents) or (names.has(name) and contents == bytes))
+  }
+
+  @files.get_or_insert(bytes, []).extend(names)
 }
 
 pub fn Image.summary(self) -> Text {

@@ -19,6 +19,11 @@ pub spec fn agree(a: Zone, b: Zone, years: Span) -> Bool {
   every instant: Instant { not differ_at(a, b, years, instant) }
 }
 
+pub proof fn agreement_carries_over(a: Zone, b: Zone, c: Zone, years: Span) {
+  require agree(a, b, years), agree(b, c, years)
+  claim agree(a, c, years)
+}
+
 const beyond_any_offset = 1 << 31
 
 pub fn first_disagreement(a: Zone, b: Zone, years: Span) -> Instant? {

@@ -12,6 +12,7 @@ import ./compare
 import ./convert
 import ./image { Image }
 import ./kept_years
+import ./lending
 import ./listing
 import ./merge
 import ./mismatch { Mismatch }

@@ -2,21 +2,70 @@
 import system
 import ./image { Image }
 import ./kept_years
+import ./lending { is_encoded, lending_is_safe, replaces, stands_in }
 import ./misreading
 import ./span { Span }
-import ./tzif
+import ./tzif { Contents }
 
 // One of an image's distinct files. In the years, it answers just as its zones' originals do.
-data Stored { bytes: [u8], names: [Text], file: tzif.File }
+type Stored { bytes: [u8], names: [Text], contents: Contents, is_fat: Bool }
+  claim every contents: Contents, is_fat: Bool {
+    if tzif.encodes(@bytes, contents, is_fat) { @contents == contents and @is_fat == is_fat }
+  }
+
+fn Stored.new(bytes: [u8], names: [Text]) -> Stored {
+  file = tzif.decode(bytes)
+  Stored { bytes, names, contents: file.contents(), is_fat: file.is_fat() }
+}
 
 // Gives each name the smallest file that can stand in for its own.
 pub fn merge(plain: Image, years: Span) -> Image {
+  proved require every name: Text, bytes: List<u8> {
+    if plain.holds(name, bytes) { is_encoded(bytes) }
+  }
+
+  claim if succeeds {
+    every name: Text, own: List<u8> {
+      if plain.holds(name, own) {
+        any bytes: List<u8> { result.holds(name, bytes) }
+      }
+    }
+  }
+
+  claim if succeeds {
+    every name: Text, bytes: List<u8> {
+      if result.holds(name, bytes) { may_get(name, bytes, plain, years) }
+    }
+  }
+
+  // No file is new, so the image can't grow.
+  claim if succeeds {
+    every bytes, _ in result.files { plain.files.has(bytes) }
+  }
+
   files = in_groups(plain, years)
   var merged = Image()
   var lenders = List<Int>()  // The files of the latest group that are staying.
   for at, own in files {
-    lender = lenders.first_where(i => can_stand_in(files[i].file, own.file, years)) else at
-    for name in own.names { merged.add(name, files[lender].bytes) }
+    invariant every done in files[..at] {
+      every name in done.names {
+        any bytes: List<u8> { merged.holds(name, bytes) }
+      }
+    }
+
+    invariant every name: Text, bytes: List<u8> {
+      if merged.holds(name, bytes) { may_get(name, bytes, plain, years) }
+    }
+
+    lender = lenders.first_where(i => can_stand_in(files[i], own, years)) else at
+    prove lender == at or stands_in(files[lender].bytes, own.bytes, years)
+    prove plain.holds(files[lender].names[0], files[lender].bytes)
+    proof lending_is_safe(files[lender].bytes, own.bytes, years)
+    prove every name in own.names {
+      plain.holds(name, own.bytes) and may_get(name, files[lender].bytes, plain, years)
+    }
+
+    merged.add_all(own.names, files[lender].bytes)
     if lender == at {
       if at > 0 and sorts_before(files[at - 1], own, years) { lenders.clear() }
       lenders.push(at)
@@ -26,12 +75,26 @@ pub fn merge(plain: Image, years: Span) -> Image {
   merged
 }
 
+spec fn may_get(name: Str, bytes: [u8], plain: Image, years: Span) -> Bool {
+  any own: List<u8> { plain.holds(name, own) and replaces(bytes, own, years) }
+}
+
 // Puts files that may be shared next to each other, with the one that's preferred first.
 fn in_groups(plain: Image, years: Span) -> List<Stored> {
-  var files = List<Stored>()
-  for bytes, names in plain.files {
-    files.push(Stored { bytes, names, file: tzif.decode(bytes) })
+  claim if succeeds {
+    every stored in result {
+      plain.files.get(stored.bytes) is some(names) and names == stored.names
+    }
   }
+
+  claim if succeeds {
+    every bytes, _ in plain.files {
+      any stored in result { stored.bytes == bytes }
+    }
+  }
+
+  var files = List<Stored>()
+  for bytes, names in plain.files { files.push(Stored(bytes, names)) }
 
   files.sort_by(stored => (stored.bytes.size, first_name(stored.names)))
   files.sort_with((a, b) => sorts_before(a, b, years))
@@ -42,17 +105,20 @@ fn first_name(names: [Text]) -> List<u8> {
   names.map(name => system.raw_name_bytes(name)).min() else panic("each file has a name")
 }
 
-fn sorts_before(one: Stored, other: Stored, years: Span) -> Bool {
-  a = one.file.contents()
-  b = other.file.contents()
-  if a.leaps != b.leaps { return a.leaps.records < b.leaps.records }
-  kept_years.sorts_before(a.zone, b.zone, years)
+fn sorts_before(a: Stored, b: Stored, years: Span) -> Bool {
+  if a.contents.leaps != b.contents.leaps {
+    return a.contents.leaps.records < b.contents.leaps.records
+  }
+
+  kept_years.sorts_before(a.contents.zone, b.contents.zone, years)
 }
 
 // Being alike isn't enough, since each name has to keep all that `trim` promises.
-fn can_stand_in(lent: tzif.File, own: tzif.File, years: Span) -> Bool {
-  (lent.is_fat() or not own.is_fat())
-    and lent.contents().leaps == own.contents().leaps
-    and misreading.is_read_as_well(lent.contents(), own.contents(), years)
-    and kept_years.first_disagreement(lent.contents().zone, own.contents().zone, years) is none
+fn can_stand_in(lent: Stored, own: Stored, years: Span) -> Bool {
+  claim if result { stands_in(lent.bytes, own.bytes, years) }
+
+  (lent.is_fat or not own.is_fat)
+    and lent.contents.leaps == own.contents.leaps
+    and misreading.is_read_as_well(lent.contents, own.contents, years)
+    and kept_years.first_disagreement(lent.contents.zone, own.contents.zone, years) is none
 }

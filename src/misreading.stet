@@ -63,6 +63,7 @@ fn doubtful_span(contents: Contents) -> Span? {
 }
 
 pub spec fn adds_no_doubt(lent: Contents, own: Contents, years: Span) -> Bool {
+  opaque
   every instant: Instant {
     if is_kept(lent.zone, years, instant) and is_doubtful(lent, instant) {
       is_doubtful(own, instant)

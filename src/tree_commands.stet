@@ -70,7 +70,9 @@ fn trim_tree(folder: cli.File, options: TrimTree) -> u8 {
   tree.check_choice(choice, trees, chosen.zones)
   var trimmed = trim_zones(trees[0], names.sorted(chosen.zones), options)
   if options.merge {
-    trimmed = merge.merge(trimmed, Span.of_years(options.from, options.to))
+    years = Span.of_years(options.from, options.to)
+    proof replacements_serve(years, options.fat)
+    trimmed = merge.merge(trimmed, years)
   }
 
   var lines = ""
@@ -90,24 +92,46 @@ fn check_new_folder(out: cli.File, source: cli.File) {
 // Whether the bytes are a trimmed copy of the zone that was loaded by this name.
 spec fn is_trimmed_copy(bytes: [u8], name: Str, options: TrimTree) -> Bool {
   any load_zone(_, loaded) returned original {
-    trimmed = trim.trim(original.contents(), Span.of_years(options.from, options.to))
     loaded == name
-      and tzif.spells(bytes, trimmed)
-      and if options.fat or original.narrow.version == 1 { tzif.spells_twice(bytes, trimmed) }
+      and is_trim_of(bytes, original, Span.of_years(options.from, options.to), options.fat)
   }
+}
+
+spec fn is_trim_of(bytes: [u8], original: tzif.File, years: Span, is_fat: Bool) -> Bool {
+  opaque
+  trimmed = trim.trim(original.contents(), years)
+  tzif.encodes(bytes, trimmed, is_fat or original.narrow.version == 1)
+    and lending.says_the_same(trimmed, original.contents(), years)
 }
 
 // Whether the bytes do all that `trim` promises for the zone that was loaded by this name.
 spec fn keeps_promises(bytes: [u8], name: Str, options: TrimTree) -> Bool {
   any load_zone(_, loaded) returned original {
-    years = Span.of_years(options.from, options.to)
-    loaded == name and any lent: Contents {
-      tzif.spells(bytes, lent)
-        and kept_years.agree(lent.zone, original.contents().zone, years)
-        and lent.leaps == original.contents().leaps
-        and misreading.adds_no_doubt(lent, trim.trim(original.contents(), years), years)
-        and if options.fat or original.narrow.version == 1 { tzif.spells_twice(bytes, lent) }
+    loaded == name and serves(bytes, original, Span.of_years(options.from, options.to), options.fat)
+  }
+}
+
+spec fn serves(bytes: [u8], original: tzif.File, years: Span, is_fat: Bool) -> Bool {
+  opaque
+  trimmed = trim.trim(original.contents(), years)
+  lending.answers_for(
+    bytes,
+    original.contents(),
+    trimmed,
+    is_fat or original.narrow.version == 1,
+    years,
+  )
+}
+
+proof fn replacements_serve(years: Span, is_fat: Bool) {
+  claim every lent: List<u8>, own: List<u8>, original: tzif.File {
+    if is_trim_of(own, original, years, is_fat) and lending.replaces(lent, own, years) {
+      serves(lent, original, years, is_fat)
     }
+  } by {
+    unfold is_trim_of(own, original, years, is_fat)
+    unfold serves(lent, original, years, is_fat)
+    unfold lending.replaces(lent, own, years)
   }
 }
 
@@ -120,7 +144,9 @@ fn trim_zones(source: Tree, chosen: [Text], options: TrimTree) -> Image {
 
   claim if succeeds {
     every name: Text, bytes: List<u8> {
-      if result.holds(name, bytes) { chosen.has(name) and is_trimmed_copy(bytes, name, options) }
+      if result.holds(name, bytes) {
+        chosen.has(name) and is_trimmed_copy(bytes, name, options) and lending.is_encoded(bytes)
+      }
     }
   }
 
@@ -132,7 +158,9 @@ fn trim_zones(source: Tree, chosen: [Text], options: TrimTree) -> Image {
     }
 
     invariant every done: Text, held: List<u8> {
-      if trimmed.holds(done, held) { chosen.has(done) and is_trimmed_copy(held, done, options) }
+      if trimmed.holds(done, held) {
+        chosen.has(done) and is_trimmed_copy(held, done, options) and lending.is_encoded(held)
+      }
     }
 
     original = load_zone(source, name)
@@ -148,13 +176,18 @@ fn trim_zones(source: Tree, chosen: [Text], options: TrimTree) -> Image {
 
 fn trimmed_bytes(original: tzif.File, years: Span, is_fat: Bool) -> List<u8> {
   proved require tzif.is_readable(original.contents().zone.rule)
-  claim if succeeds { tzif.spells(result, trim.trim(original.contents(), years)) }
-  claim if succeeds and (is_fat or original.narrow.version == 1) {
-    tzif.spells_twice(result, trim.trim(original.contents(), years))
+  claim if succeeds {
+    is_trim_of(result, original, years, is_fat) and lending.is_encoded(result)
   }
 
   layout: tzif.Layout = if is_trimmed_fat(original, is_fat) { :fat } else { :slim }
-  tzif.encode(trim.trim(original.contents(), years), layout)
+  trimmed = trim.trim(original.contents(), years)
+  prove tzif.is_readable(trimmed.zone.rule)
+  prove kept_years.agree(trimmed.zone, original.contents().zone, years)
+  bytes = tzif.encode(trimmed, layout)
+  prove tzif.encodes(bytes, trimmed, true) or tzif.encodes(bytes, trimmed, false)
+  prove lending.is_encoded(bytes) by { unfold lending.is_encoded(bytes) }
+  bytes
 }
 
 fn compare_trees(left: cli.File, right: cli.File, options: CompareTree) -> u8 {

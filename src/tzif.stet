@@ -59,6 +59,21 @@ pub spec fn spells_twice(bytes: [u8], contents: Contents) -> Bool {
   }
 }
 
+// Whether they say it once, with an empty 32-bit section, or else twice if they're fat.
+pub spec fn encodes(bytes: [u8], contents: Contents, is_fat: Bool) -> Bool {
+  opaque
+  is_readable(contents.zone.rule) and any narrow: Block, narrow_says: Contents, wide: Block {
+    is_file(bytes, narrow, narrow_says, wide, contents)
+      and (narrow_says.zone.transitions.size > 0) == is_fat
+      and if is_fat { agrees_in_32_bits(narrow_says, contents) }
+  }
+}
+
+pub proof fn encoding_spells(bytes: [u8], contents: Contents, is_fat: Bool) {
+  require encodes(bytes, contents, is_fat)
+  claim spells(bytes, contents) and if is_fat { spells_twice(bytes, contents) }
+}
+
 spec fn agrees_in_32_bits(narrow: Contents, contents: Contents) -> Bool {
   first = narrow.leaps.to_utc_rounded_down(min_narrow_time)
   every instant in first..=narrow.leaps.to_utc_rounded_down(max_narrow_time) {

@@ -30,6 +30,12 @@ pub fn decode(bytes: [u8]) -> File {
     if spells(bytes, contents) { succeeds and result.contents() == contents }
   }
 
+  claim every contents: Contents, is_fat: Bool {
+    if encodes(bytes, contents, is_fat) {
+      succeeds and result.contents() == contents and result.is_fat() == is_fat
+    }
+  }
+
   claim every narrow: Block, narrow_says: Contents, wide: Block, wide_says: Contents {
     if is_file(bytes, narrow, narrow_says, wide, wide_says) and is_readable(wide_says.zone.rule) {
       succeeds and result.contents() == wide_says and result.narrow.contents == narrow_says

@@ -16,6 +16,10 @@ pub TooLarge is Shown {
 pub fn encode(contents: Contents, layout: Layout) -> List<u8> {
   claim if succeeds and is_readable(contents.zone.rule) { spells(result, contents) }
   claim if succeeds and layout is :fat { spells_twice(result, contents) }
+  claim if succeeds and is_readable(contents.zone.rule) {
+    encodes(result, contents, layout is :fat)
+  }
+
   claim if succeeds {
     version = version_for(contents)
     narrow = narrow_contents(contents, layout)
@@ -31,12 +35,17 @@ pub fn encode(contents: Contents, layout: Layout) -> List<u8> {
   write_block(edit out, wide, :wide)
   out.extend("\n{contents.zone.rule?.text else ""}\n")
   prove is_file(out, narrow, narrow_says, wide, contents)
+  prove if is_readable(contents.zone.rule) { encodes(out, contents, layout is :fat) } by {
+    unfold encodes(out, contents, layout is :fat)
+  }
+
   out
 }
 
 fn narrow_contents(contents: Contents, layout: Layout) -> Contents {
   claim if succeeds { result.zone.rule is none }
   claim if succeeds and layout is :fat { agrees_in_32_bits(result, contents) }
+  claim if succeeds { (result.zone.transitions.size > 0) == (layout is :fat) }
 
   match layout {
     :slim => Contents { zone: Zone { initial: TimeType(0, ""), transitions: [], rule: none } }
@@ -55,7 +64,10 @@ const max_narrow_time = (1 << 31) - 1
 
 // Returns what 32-bit times can say of the contents. The rule's changes become transitions.
 fn narrowed(contents: Contents) -> Contents {
-  claim if succeeds { result.zone.rule is none }
+  claim if succeeds {
+    result.zone.rule is none and result.zone.transitions.size > 0
+  }
+
   claim if succeeds { agrees_in_32_bits(result, contents) }
 
   zone = contents.zone
