@@ -67,7 +67,6 @@ pub proof fn lending_is_safe(lent: [u8], own: [u8], years: Span) {
     if lent == own {
       it_answers(own, mine, needs_fat, original, mine, needs_fat, years)
     } else {
-      unfold is_encoded(lent)
       prove every theirs: Contents, is_fat: Bool {
         if tzif.encodes(lent, theirs, is_fat) {
           answers_for(lent, original, mine, needs_fat, years)

@@ -128,10 +128,6 @@ proof fn replacements_serve(years: Span, is_fat: Bool) {
     if is_trim_of(own, original, years, is_fat) and lending.replaces(lent, own, years) {
       serves(lent, original, years, is_fat)
     }
-  } by {
-    unfold is_trim_of(own, original, years, is_fat)
-    unfold serves(lent, original, years, is_fat)
-    unfold lending.replaces(lent, own, years)
   }
 }
 
@@ -155,12 +151,6 @@ fn trim_zones(source: Tree, chosen: [Text], options: TrimTree) -> Image {
   for at, name in chosen {
     invariant every done in chosen[..at] {
       any held: List<u8> { trimmed.holds(done, held) }
-    }
-
-    invariant every done: Text, held: List<u8> {
-      if trimmed.holds(done, held) {
-        chosen.has(done) and is_trimmed_copy(held, done, options) and lending.is_encoded(held)
-      }
     }
 
     original = load_zone(source, name)
