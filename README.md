@@ -64,6 +64,19 @@ With `--32-bit`, the second file is read by its 32-bit section alone, to show wh
     skipped zone1970.tab
     zones 599, files 129, bytes 17306
 
+Add **`--merge`** to let zones that are alike share a file too, even if their trimmed bytes differ. Chosen zones are alike if `compare` finds no difference between their originals in those years. They share the smallest of their files, or of equally small ones, the one whose zone's name sorts first.
+
+    $ tztrim trim-tree /usr/share/zoneinfo -o merged --from 2027 --to 2040 --merge \
+        --except right --except posix --except localtime | tail -1
+    zones 599, files 96, bytes 12436
+
+`compare` doesn't see all that `trim` keeps, so a zone passes over a smaller file in these cases:
+
+- Their leap seconds differ, as those of `right/UTC` and `UTC` do.
+- They differ in the hours that are outside the years in UTC, but inside them on either zone's clocks.
+- The zone is a version 1 file, and the smaller file's 32-bit section is empty.
+- The smaller file leaves part of the years to a rule that other readers misread, where the zone's own file doesn't (see "Other readers").
+
 **Compare two trees,** with `--from`, `--to` and `--32-bit` as for `compare`. This lists each zone that only one tree has, and the first difference of each that disagrees. So checking the image prints nothing, unless you ask about more than was kept.
 
     $ tztrim compare-tree /usr/share/zoneinfo image --from 2027 --to 2040 \
@@ -82,7 +95,7 @@ The exit code is 0 for success, 1 if the files or trees disagree or the local ti
 
 An abbreviation may be of any length. With absurdly long ones, reading a file can take 256 times its size in memory, and comparing two 1 MB files takes a second, which grows with the square of their size.
 
-`trim-tree` fails if more zones are equal than the disk allows hard links to one file, which is 65,000 on ext4. A killed run may leave a hidden `.partial-tree-of-…` folder beside its output, until the next run makes that output, and a chosen zone inside a folder with such a name is refused. Where a tree's paths are longer than the system's 4,095 bytes, reading is slow, and a symbolic link can't be read.
+`trim-tree` fails if more zones share a file than the disk allows hard links to it, which is 65,000 on ext4. `--merge` reads all the distinct trimmed files into memory, at about 7 KB for each that has a daylight-saving rule. A killed run may leave a hidden `.partial-tree-of-…` folder beside its output, until the next run makes that output, and a chosen zone inside a folder with such a name is refused. Where a tree's paths are longer than the system's 4,095 bytes, reading is slow, and a symbolic link can't be read.
 
 ## Other readers
 
@@ -131,7 +144,8 @@ These are proved for every zone and every 64-bit instant.
 - Each difference that a comparison lists is real, inside the span, and as long as it can be there. They're in order and don't overlap, and none is missed before the point where it says there are more. With `--32-bit`, that holds of the first file and the second's 32-bit section.
 
 **Trees**
-- The tree that `trim-tree` sets out to save has exactly the zones that its search found, and the search finds none that isn't chosen. Each name's bytes read back as the zone that was read by that name, trimmed as above, and so does its 32-bit section with `--fat` or from a version 1 file. That the search finds every chosen zone, and putting the tree on the disk, are only tested.
+- The tree that `trim-tree` sets out to save has exactly the zones that its search found, and the search finds none that isn't chosen. Without `--merge`, each name's bytes read back as the zone that was read by that name, trimmed as above, and so does its 32-bit section with `--fat` or from a version 1 file. That the search finds every chosen zone, and putting the tree on the disk, are only tested.
+- With `--merge`, each name's bytes read back with its original's leap seconds, and its offset, abbreviation and flag throughout the years, in UTC and on its clocks. So does its 32-bit section with `--fat` or from a version 1 file, as far as that reaches. They leave no instant of the years to a rule that other readers misread, unless the name's own trimmed file does. Merging keeps the same names and makes no new file, so the image never has more files or bytes. That alike zones do get merged, and which file they share, are only tested.
 - Given the zones that were found in two trees, `compare-tree` picks for its list just those that one side lacks or that disagree within the years. Unless it meets trouble, it exits with 1 just when there are any. Their order and their printing are only tested.
 
 **Checked at run time.** The writer stops with a panic, before anything is saved, if an abbreviation has a zero byte or was laid out beyond reach, or if a 32-bit time is out of range. It checks that each time converts back from leap seconds, and fails if one doesn't.
@@ -143,6 +157,7 @@ These are proved for every zone and every 64-bit instant.
 - That each kind of damage is refused with its reason, and that files from other writers are read correctly.
 - That an output can't replace its input, that lost output is reported, that a warning stays out of the file and may be lost without harm, and that a save which fails partway leaves the old file.
 - What counts as a zone in a tree, each refusal, the hard links and permissions, and that the bytes are the same as `trim`'s. A script sets odd trees and the installed one against a plain model.
+- That `--merge` gives the same image in any order. Drawn zones and the installed ones are set against plain models, and merged trees are checked with the C library's reader and Python's.
 - That a tree appears whole or not at all, replaces nothing, and leaves nothing if the run fails. Simulations try kills, power cuts, a failing disk and two runs at once.
 - Which rules other readers misread, and when a trimmed file needs its markers. One script rebuilds and trims every zone that's installed. Another builds and trims 300 made-up lists, and needs no installed zones. Both check the results with the C library's reader and Python's.
 - Speed. Scripts take a million transitions through each command, and 10,000 zones through those for trees. slow/memory.py, which is run by hand, measures memory.
