@@ -123,41 +123,47 @@ If a leap table's first correction isn't 1 or -1, the correction before it is un
 
 ## What's proved, and what's tested
 
-These are proved for every zone and every 64-bit instant.
+These are proved for every zone and every 64-bit instant. They're about files as tztrim reads them. What other readers make of a file is only tested.
 
 **Files**
-- Any file that `build` or `trim` saves is accepted by tztrim, and reads back with the same types, transitions, rule and leap seconds that were saved. With `--fat`, or if it was trimmed from a version 1 file, its 32-bit section gives the same answers wherever its times reach.
+- Any file that `build` or `trim` saves is accepted by tztrim, and reads back with the same types, transitions, rule and leap seconds that were saved.
+- With `--fat`, or if it was trimmed from a version 1 file, a file's 32-bit section gives the same offset, abbreviation and daylight-saving flag wherever its times reach. That this section has the leap seconds too is only tested.
 - A built file gives the answers of the list as it was parsed. For a list with a rule and no transitions, that only holds from 2^59 seconds before 1970 on, and its `initial` line applies before then.
 - A zone is accepted just when its transitions are strictly in order and its rule agrees with the last one. No file makes the reader panic or loop forever, though a huge one could use up memory.
 - A run saves at most one file or tree, and doesn't fail once that save has succeeded.
-- Only `build` warns, and only after its file is saved. It decides to just when the rule has daylight-saving time and one of the three reasons holds. Telling which dates are misread, and printing the line, are only tested.
+- Only `build` warns, and only after its file is saved. It decides to just when the rule has daylight-saving time and one of the three reasons under "Other readers" holds.
 
 **Trimming**
 - A trimmed file gives the original's offset, abbreviation and daylight-saving flag throughout the years from `--from` to `--to`, whether they're counted in UTC or on the zone's clocks. The trimming itself never panics.
-- It keeps no transition from outside those years, give or take two of the zone's offsets and a second. It keeps none after a point where the rule could have taken over, except in the cases under "Other readers". It may add one marker at either edge, or without `--from`, one 2^59 seconds before 1970. Any marker later than that is in the same order with each instant of those years on the zone's clocks as in UTC.
+- It keeps no transition from outside those years, give or take two of the zone's offsets and a second. Once the rule predicts the rest of that time, it keeps no more transitions, except in the cases under "Other readers".
+- The only transitions that it adds are markers: one at either edge of that time, or without `--from`, one 2^59 seconds before 1970. A marker at an edge comes before all of the years or after them, on the zone's clocks as well as in UTC. That doesn't allow for readers that ignore leap seconds.
 
 **Answers**
 - A lookup gives the initial type before the first transition, each transition's type until the next, and the rule's answer from the last one on.
-- Given a rule's two changes, their days are the ones that POSIX names, and from 1970 to 2369 its seasons are exactly those that NOTES.md describes. Getting those changes from the text, and picking each season's type, are only tested. A zone's answers after its last transition repeat every 400 years.
+- A rule's two changes fall on the days that POSIX names, and from 1970 to 2369 its seasons are exactly those that NOTES.md describes. Picking each season's type is only tested. A zone's answers after its last transition repeat every 400 years.
 - Dates follow the Gregorian calendar, and a span of years covers exactly the instants whose date in UTC is in those years.
 - A local time yields exactly the instants at which the clocks show it, in order: both for a repeated time, and none for a skipped one.
-- Each difference that a comparison lists is real, inside the span, and as long as it can be there. They're in order and don't overlap, and none is missed before the point where it says there are more. With `--32-bit`, that holds of the first file and the second's 32-bit section.
+- Each difference that `compare` lists is real, inside the span, and as long as it can be there. They're in order and don't overlap, and none is missed before the point where it says there are more. With `--32-bit`, that holds of the first file and the second's 32-bit section.
 
 **Trees**
-- The tree that `trim-tree` sets out to save has exactly the zones that its search found, and the search finds none that isn't chosen. Without `--merge`, each name's bytes read back as the zone that was read by that name, trimmed as above, and so does its 32-bit section with `--fat` or from a version 1 file. That the search finds every chosen zone, and putting the tree on the disk, are only tested.
-- With `--merge`, each name's bytes read back with its original's leap seconds, and its offset, abbreviation and flag throughout the years, in UTC and on its clocks. So does its 32-bit section with `--fat` or from a version 1 file, as far as that reaches. They leave no instant of the years to a rule that other readers misread, unless the name's own trimmed file does. Merging keeps the same names and makes no new file, so the image never has more files or bytes. That alike zones do get merged, and which file they share, are only tested.
-- Given the zones that were found in two trees, `compare-tree` picks for its list just those that one side lacks or that disagree within the years. Unless it meets trouble, it exits with 1 just when there are any. Their order and their printing are only tested.
+- The tree that `trim-tree` sets out to save has exactly the zones that its search found. That those are the zones you chose, and putting the tree on the disk, are only tested.
+- Without `--merge`, each name gets its own original, trimmed and saved as above.
+- With `--merge`, each name keeps its original's leap seconds, and its offset, abbreviation and flag throughout the years, in UTC and on its clocks. If the name needs a 32-bit section, that gives the same three answers as far as it reaches.
+- Merging keeps the same names and makes no new file, so the image never has more files or bytes. That alike zones do get merged, and which file they share, are only tested.
+- Merging leaves no instant of the years to a rule in one of the four cases under "Other readers", unless the name's own trimmed file does too. Even then, a reader may get one rule right and the other wrong.
+- Given two trees' zones and the years, `compare-tree` picks for its list just the zones that one side lacks or that disagree in those years. Unless it meets trouble, it exits with 1 just when it has picked any.
 
 **Checked at run time.** The writer stops with a panic, before anything is saved, if an abbreviation has a zero byte or was laid out beyond reach, or if a 32-bit time is out of range. It checks that each time converts back from leap seconds, and fails if one doesn't.
 
 **Only tested**
 - Reading a rule's text, a list, a time or the command line, and all that's printed. Drawn rules are parsed and set against a plain model.
+- That `to-local`, `to-utc` and `compare-tree` hand the right zones, times and years to the proved code, and the exit codes of `to-utc` and `compare`.
 - That the layout in the proofs is really TZif's, and the arithmetic of leap seconds. Files are laid out by hand for this, and given to other readers.
 - That the writer accepts all that it should, including any abbreviations that can fit, and picks the right version. The proofs only cover the files that it does write.
 - That each kind of damage is refused with its reason, and that files from other writers are read correctly.
 - That an output can't replace its input, that lost output is reported, that a warning stays out of the file and may be lost without harm, and that a save which fails partway leaves the old file.
-- What counts as a zone in a tree, each refusal, the hard links and permissions, and that the bytes are the same as `trim`'s. A script sets odd trees and the installed one against a plain model.
+- What counts as a zone in a tree, which names `--only` and `--except` choose, each refusal, the order of the lines, the hard links and permissions, and that the bytes are the same as `trim`'s. A script sets odd trees and the installed one against a plain model.
 - That `--merge` gives the same image in any order. Drawn zones and the installed ones are set against plain models, and merged trees are checked with the C library's reader and Python's.
 - That a tree appears whole or not at all, replaces nothing, and leaves nothing if the run fails. Simulations try kills, power cuts, a failing disk and two runs at once.
-- Which rules other readers misread, and when a trimmed file needs its markers. One script rebuilds and trims every zone that's installed. Another builds and trims 300 made-up lists, and needs no installed zones. Both check the results with the C library's reader and Python's.
+- Which rules other readers misread, on which the warning, trimming and merging all depend, and when a trimmed file needs its markers. One script rebuilds and trims every zone that's installed. Another builds and trims 300 made-up lists, and needs no installed zones. Both check the results with the C library's reader and Python's.
 - Speed. Scripts take a million transitions through each command, and 10,000 zones through those for trees. slow/memory.py, which is run by hand, measures memory.
