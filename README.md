@@ -135,7 +135,7 @@ These are proved for every zone and every 64-bit instant. They're about files as
 
 **Trimming**
 - A trimmed file gives the original's offset, abbreviation and daylight-saving flag throughout the years from `--from` to `--to`, whether they're counted in UTC or on the zone's clocks. The trimming itself never panics.
-- It keeps no transition from outside those years, give or take two of the zone's offsets and a second. Once the rule predicts the rest of that time, it keeps no more transitions, except in the cases under "Other readers".
+- It keeps no transition from outside those years, give or take two of the zone's offsets and a second. If the rule predicts the rest of that time from some transition on, it keeps no later one, except in the cases under "Other readers".
 - The only transitions that it adds are markers: one at either edge of that time, or without `--from`, one 2^59 seconds before 1970. A marker at an edge comes before all of the years or after them, on the zone's clocks as well as in UTC. That doesn't allow for readers that ignore leap seconds.
 
 **Answers**
