@@ -1,0 +1,52 @@
+#!/usr/bin/env python3
+"""Gives other readers the kinds of file that they were once seen to misread."""
+import os
+import sys
+import zoneinfo
+from datetime import datetime
+from pathlib import Path
+
+from readers import clock_seconds, dateutil_reader, run
+
+HOUR = 3600
+
+
+def seconds(text):
+    return clock_seconds(datetime.fromisoformat(text))
+
+
+def trimmed(path, *options):
+    run("trim", path, "-o", "trimmed", *options)
+    return "trimmed"
+
+
+def expect_type(reader, path, utc, hours, name):
+    found = reader.types(path, [seconds(utc)])
+    assert found == [(hours * HOUR, hours * HOUR, name)], (path, utc, found)
+
+
+def check_last_summer():
+    for name, first, last, *expected in [
+        ("Australia/Sydney", 1990, 2000, "2000-11-15", 11, "AEDT"),
+        ("America/Santiago", 2027, 2040, "2037-09-15", -3, "-03"),
+        ("America/Santiago", 2027, 2040, "2038-01-19T03:14:06", -3, "-03"),
+        ("Africa/Casablanca", 2027, 2030, "2030-12-31", 0, "+00"),
+    ]:
+        years = ["--from", first, "--to", last]
+        expect_type(DATEUTIL, trimmed(ZONES / name, *years, "--fat"), *expected)
+
+    contents = (ZONES / "Australia/Sydney").read_bytes()
+    Path("version-1").write_bytes(b"TZif\0" + contents[5 : contents.index(b"TZif", 4)])
+    expect_type(DATEUTIL, trimmed("version-1", "--from", 2027, "--to", 2030), "2030-11-15", 11, "AEDT")
+
+    run("build", "-", "-o", "built", "--fat", stdin=run("inspect", ZONES / "Australia/Sydney"))
+    expect_type(DATEUTIL, "built", "2037-11-15", 11, "AEDT")
+
+
+ZONES = next((Path(top) for top in zoneinfo.TZPATH if Path(top, "UTC").exists()), None)
+DATEUTIL = dateutil_reader()
+if not (ZONES and DATEUTIL):
+    Path(os.environ["SKIP_FILE"]).write_text("it needs the time zone files and dateutil")
+    sys.exit()
+
+check_last_summer()
