@@ -1,7 +1,7 @@
 # Notes
 
 ## Open questions
-- Should `--merge` join alike zones even where a name would lose something that `trim` promises? `compare` doesn't see leap seconds, the 32-bit section, the hours where a year on local clocks sticks out of UTC's, or what other readers misread. Rule 11 covers those, so for now it comes first, at the cost of a file in each such case.
+None.
 
 ## Rules that must always hold
 1. Within the kept span, a trimmed file gives exactly the same offset and abbreviation as the original.
@@ -19,6 +19,7 @@
 13. `trim-tree` never changes a file that was there before, and a failed run leaves nothing new.
 14. With `--merge`, an image has the same names as without it, and never more files or more bytes.
 15. The same zones and options always give the same image, in whatever order the disk lists them.
+16. Within the kept years, each of the readers in README.md that's right about the original is right about the trimmed or merged file, in both directions, except for the limits given there.
 
 ## Other rules
 - Two transitions at the same instant are out of order. `build` never sorts a list.
@@ -30,6 +31,7 @@
 - A trimmed file doesn't mark the time outside its span as unknown, and nothing is promised there.
 - A span that ends before the last transition keeps the rule only if that saves a transition. Otherwise its transitions, if it has any, end with one that changes nothing and marks the end of the span.
 - Files are written in the lowest version that can hold them, but at least version 2, or 3 if a rule's time is past 24:00. They're written without the standard/wall and UT/local indicators.
+- If a 32-bit section has standard time but ends in daylight-saving time, it gets a marker at its last second, for dateutil. `trim` leaves that out if the section's last transition comes after the years.
 - A file may store its final daylight-saving type twice, since Python's reader otherwise runs off the end of some files, such as London's for 1942.
 - The times that users see and give never count leap seconds, except in `leap` lines. `trim` keeps the whole leap table, `compare` doesn't compare it, and a transition on a leap second is refused.
 - If a leap second removes the second where `trim` would add a transition, the span grows by a second. If it removes the one where the rule changes, the 32-bit section has that change a second later.
@@ -49,5 +51,5 @@
 - If the disk fails to sync FOLDER's name, `trim-tree` takes FOLDER away again and exits with 2.
 - A killed `trim-tree` may leave a hidden `.partial-tree-of-…` folder beside FOLDER, which the next run that makes FOLDER removes.
 - With `--merge`, chosen zones are alike if `compare` finds no difference between their originals in the years. Each gets the smallest of the files that they'd have had without it, and of equally small ones, that of the name which sorts first by bytes.
-- Where that file would break rule 11 for a zone, the zone gets the smallest of the image's files that doesn't, which may be its own. So a version 1 zone only takes a file with a full 32-bit section, though it may lend its own to any zone.
+- Each name's promises come before merging. Where that file would break rule 11 for a zone, the zone gets the smallest of the image's files that doesn't, which may be its own. So a version 1 zone only takes a file with a full 32-bit section, though it may lend its own to any zone.
 - For a shared file, rule 11 is about what it answers within the years, and its leap table. Its closing rule, its markers and its transitions are those of the zone that lent it.

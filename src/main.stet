@@ -126,21 +126,21 @@ fn check_not_input(out: cli.File, source: Path?) {
   }
 }
 
-fn save(contents: Contents, out: cli.File, is_fat: Bool) {
+fn save(contents: Contents, out: cli.File, is_fat: Bool, years: Span) {
   proved require tzif.is_readable(contents.zone.rule)
   claim before write_output(_, bytes) { tzif.spells(bytes, contents) }
   claim before write_output(_, bytes) { not is_fat or tzif.spells_twice(bytes, contents) }
   claim if succeeds { write_output returned _ }
 
-  bytes = tzif.encode(contents, if is_fat { :fat } else { :slim })
+  bytes = tzif.encode(contents, if is_fat { :fat } else { :slim }, years)
   write_output(out, bytes)
 }
 
 fn write_output(out: cli.File, bytes: [u8]) { io.save_or_print(out.path(), add => add(bytes)) }
 
 fn build(list: cli.FileOrDash, options: Build) -> u8 {
-  claim before save(_, _, is_fat) { is_fat == options.fat }
-  claim before save(built, _, _) {
+  claim before save(_, _, is_fat, _) { is_fat == options.fat }
+  claim before save(built, _, _, _) {
     any listing.parse(_) returned listed {
       has_only_a_rule = listed.zone.transitions.size == 0 and listed.zone.rule is not none
       built.leaps == listed.leaps and every instant: Instant {
@@ -160,7 +160,7 @@ fn build(list: cli.FileOrDash, options: Build) -> u8 {
   text = io.reader_or_stdin(list.path()).read_all().utf8_lossy()
   listed = listing.parse(text) catch e { fail FileError { name: list.text(), problem: "{e}" } }
   zone = listed.zone.anchored(earliest_portable_instant)
-  save(Contents { zone, leaps: listed.leaps }, options.out, options.fat)
+  save(Contents { zone, leaps: listed.leaps }, options.out, options.fat, span.all_time)
   if misreading.warning(listed) is some(message) { warn(message, options.out) }
   exit_success
 }
@@ -183,11 +183,11 @@ fn inspect(name: cli.File, options: Inspect) -> u8 {
 
 fn trim_file(name: cli.File, options: Trim) -> u8 {
   // Whoever reads a file that has no 64-bit section may need the 32-bit one.
-  claim before save(_, _, is_fat) {
+  claim before save(_, _, is_fat, _) {
     any load(_) returned file { is_fat == (options.fat or file.wide is none) }
   }
 
-  claim before save(trimmed, _, _) {
+  claim before save(trimmed, _, _, _) {
     any load(_) returned file {
       years = Span.of_years(options.from, options.to)
       trimmed == trim.trim(file.contents(), years) and every instant in years.first..=years.last {
@@ -198,8 +198,9 @@ fn trim_file(name: cli.File, options: Trim) -> u8 {
 
   check_not_input(options.out, name.path())
   original = load(name)
-  trimmed = trim.trim(original.contents(), Span.of_years(options.from, options.to))
-  save(trimmed, options.out, is_trimmed_fat(original, options.fat))
+  years = Span.of_years(options.from, options.to)
+  trimmed = trim.trim(original.contents(), years)
+  save(trimmed, options.out, is_trimmed_fat(original, options.fat), years)
   exit_success
 }
 

@@ -4,6 +4,8 @@ import ./times { Instant, Offset }
 // A stretch of time that includes both of its ends, so that it can reach the last 64-bit instant.
 pub data Span { first: Instant, last: Instant } where first <= last
 
+pub const all_time = Span { first: Int.min_value(), last: Int.max_value() }
+
 // A year whose times fit in 64 bits, at any offset.
 pub type WholeYear = Int where -292_000_000_000 <= it <= 292_000_000_000
 

@@ -174,7 +174,7 @@ fn trimmed_bytes(original: tzif.File, years: Span, is_fat: Bool) -> List<u8> {
   trimmed = trim.trim(original.contents(), years)
   prove tzif.is_readable(trimmed.zone.rule)
   prove kept_years.agree(trimmed.zone, original.contents().zone, years)
-  bytes = tzif.encode(trimmed, layout)
+  bytes = tzif.encode(trimmed, layout, years)
   prove tzif.encodes(bytes, trimmed, true) or tzif.encodes(bytes, trimmed, false)
   prove lending.is_encoded(bytes) by { unfold lending.is_encoded(bytes) }
   bytes

@@ -6,6 +6,7 @@ import cursor { Cursor }
 import ./leap_seconds { Leap, LeapSeconds }
 import ./name_table
 import ./rule { Rule }
+import ./span { Span, all_time }
 import ./time_type { TimeType }
 import ./times { Instant, Offset }
 import ./zone { Transition, Zone }
@@ -36,13 +37,13 @@ pub fn File.is_fat(self) -> Bool { not @narrow.contents.zone.transitions.is_empt
 
 // A file that's written is accepted, and each of its sections says what it was meant to. This is
 // only here to be proved. Every rule meets the condition, by `rule.every_rule_reads_back`.
-pub fn reads_back(contents: Contents, layout: Layout) -> Bool {
+pub fn reads_back(contents: Contents, layout: Layout, years: Span) -> Bool {
   proved require is_readable(contents.zone.rule)
   claim succeeds and result
 
-  bytes = encode(contents, layout) catch _ { return true }
+  bytes = encode(contents, layout, years) catch _ { return true }
   file = decode(bytes)
-  file.contents() == contents and file.narrow.contents == narrow_contents(contents, layout)
+  file.contents() == contents and file.narrow.contents == narrow_contents(contents, layout, years)
 }
 
 // Whether these bytes are a valid file that says this to a current reader.

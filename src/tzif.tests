@@ -229,3 +229,18 @@ test "any abbreviations that a file's table can hold are written" (
   contents = with_names((starts.first_items(254) + [0, 255]).map(at => abbreviation_at(table, at)))
   expect decode(encode(contents, :slim)).contents() == contents
 }
+
+fn last_narrow_transition(list: Str, last_year: Int?) -> Text {
+  bytes = encode(listing.parse(list), :fat, Span.of_years(none, last_year))
+  times.format_utc(decode(bytes).narrow.contents.zone.settles_at())
+}
+
+test "a 32-bit section gets an end marker just if dateutil would misread the years without one" {
+  marker = times.format_utc(max_narrow_time)
+  summer = "initial -05:00 EST\n2031-01-01T02:00Z -04:00 EDT dst"
+  expect last_narrow_transition(summer, each(none, 2030, 2031)) == marker
+  expect last_narrow_transition(summer, 2029) == "2031-01-01T02:00:00Z"
+  expect last_narrow_transition("{summer}\n@2000000000 -05:00 EST", none) != marker
+  expect last_narrow_transition(summer.replace("EST", "EWT dst"), none) != marker
+  expect last_narrow_transition("initial -05:00 EST\n{marker} -04:00 EDT dst", none) == marker
+}

@@ -13,7 +13,8 @@ pub TooLarge is Shown {
   fn text(self) -> Text { @message }
 }
 
-pub fn encode(contents: Contents, layout: Layout) -> List<u8> {
+// The years are those in which other readers have to get the file right.
+pub fn encode(contents: Contents, layout: Layout, years: Span = all_time) -> List<u8> {
   claim if succeeds and is_readable(contents.zone.rule) { spells(result, contents) }
   claim if succeeds and layout is :fat { spells_twice(result, contents) }
   claim if succeeds and is_readable(contents.zone.rule) {
@@ -22,12 +23,12 @@ pub fn encode(contents: Contents, layout: Layout) -> List<u8> {
 
   claim if succeeds {
     version = version_for(contents)
-    narrow = narrow_contents(contents, layout)
+    narrow = narrow_contents(contents, layout, years)
     is_file(result, Block.of(narrow, version), narrow, Block.of(contents, version), contents)
   }
 
   version = version_for(contents)
-  narrow_says = narrow_contents(contents, layout)
+  narrow_says = narrow_contents(contents, layout, years)
   narrow = Block.of(narrow_says, version)
   wide = Block.of(contents, version)
   var out = List<u8>()
@@ -42,14 +43,14 @@ pub fn encode(contents: Contents, layout: Layout) -> List<u8> {
   out
 }
 
-fn narrow_contents(contents: Contents, layout: Layout) -> Contents {
+fn narrow_contents(contents: Contents, layout: Layout, years: Span) -> Contents {
   claim if succeeds { result.zone.rule is none }
   claim if succeeds and layout is :fat { agrees_in_32_bits(result, contents) }
   claim if succeeds { (result.zone.transitions.size > 0) == (layout is :fat) }
 
   match layout {
     :slim => Contents { zone: Zone { initial: TimeType(0, ""), transitions: [], rule: none } }
-    :fat => narrowed(contents)
+    :fat => narrowed(contents, years)
   }
 }
 
@@ -63,7 +64,7 @@ const min_narrow_time = -(1 << 31)
 const max_narrow_time = (1 << 31) - 1
 
 // Returns what 32-bit times can say of the contents. The rule's changes become transitions.
-fn narrowed(contents: Contents) -> Contents {
+fn narrowed(contents: Contents, years: Span) -> Contents {
   claim if succeeds {
     result.zone.rule is none and result.zone.transitions.size > 0
   }
@@ -98,7 +99,20 @@ fn narrowed(contents: Contents) -> Contents {
     through = zone.steady_through(at)
   }
 
+  final = transitions[transitions.size - 1]
+  if final.at < last and needs_end_marker(transitions, years) {
+    transitions.push(Transition { at: last, to: final.to })
+  }
+
   Contents { zone: Zone { initial, transitions, rule: none }, leaps }
+}
+
+// From a section's last transition on, dateutil uses the latest standard time, if there is one.
+fn needs_end_marker(transitions: [Transition], years: Span) -> Bool {
+  last = transitions.last() else return false
+  last.to.is_dst
+    and last.at.saturating_add(min(last.to.offset, 0)) <= years.last
+    and transitions.any(transition => not transition.to.is_dst)
 }
 
 // The UT/local and standard/wall indicators are left out.
