@@ -25,6 +25,11 @@ def expect_type(reader, path, utc, hours, name):
     assert found == [(hours * HOUR, hours * HOUR, name)], (path, utc, found)
 
 
+def expect_instant(reader, path, local, utc):
+    found = reader.instants(path, [seconds(local)])
+    assert found == [{seconds(utc)}], (path, local, found)
+
+
 def check_last_summer():
     for name, first, last, *expected in [
         ("Australia/Sydney", 1990, 2000, "2000-11-15", 11, "AEDT"),
@@ -43,6 +48,12 @@ def check_last_summer():
     expect_type(DATEUTIL, "built", "2037-11-15", 11, "AEDT")
 
 
+def check_first_autumn():
+    path = trimmed(ZONES / "Australia/Sydney", "--from", 2027, "--to", 2040, "--fat")
+    expect_type(DATEUTIL, path, "2027-04-03T16:30", 10, "AEST")
+    expect_instant(DATEUTIL, path, "2027-04-04T03:30", "2027-04-03T17:30")
+
+
 ZONES = next((Path(top) for top in zoneinfo.TZPATH if Path(top, "UTC").exists()), None)
 DATEUTIL = dateutil_reader()
 if not (ZONES and DATEUTIL):
@@ -50,3 +61,4 @@ if not (ZONES and DATEUTIL):
     sys.exit()
 
 check_last_summer()
+check_first_autumn()
