@@ -32,6 +32,7 @@ None.
 - A span that ends before the last transition keeps the rule only if that saves a transition. Otherwise its transitions, if it has any, end with one that changes nothing and marks the end of the span.
 - Files are written in the lowest version that can hold them, but at least version 2, or 3 if a rule's time is past 24:00. They're written without the standard/wall and UT/local indicators.
 - If a 32-bit section has standard time but ends in daylight-saving time, it gets a marker at its last second, for dateutil. `trim` leaves that out if the section's last transition comes after the years.
+- If a span begins in daylight-saving time that ends by putting the clocks back, within the span and within 32-bit time, a fat file has that standard time before the span, for dateutil.
 - A file may store its final daylight-saving type twice, since Python's reader otherwise runs off the end of some files, such as London's for 1942.
 - The times that users see and give never count leap seconds, except in `leap` lines. `trim` keeps the whole leap table, `compare` doesn't compare it, and a transition on a leap second is refused.
 - If a leap second removes the second where `trim` would add a transition, the span grows by a second. If it removes the one where the rule changes, the 32-bit section has that change a second later.

@@ -22,7 +22,7 @@ import ./span { Span, WholeYear }
 import ./times { Instant }
 import ./tree { Tree }
 import ./trim
-import ./tzif { Contents }
+import ./tzif { Contents, Layout }
 import ./zone { Zone, earliest_portable_instant }
 
 // Builds, inspects, trims and compares TZif time zone files, and converts times with them.
@@ -126,20 +126,20 @@ fn check_not_input(out: cli.File, source: Path?) {
   }
 }
 
-fn save(contents: Contents, out: cli.File, is_fat: Bool, years: Span) {
+fn save(contents: Contents, out: cli.File, layout: Layout, years: Span) {
   proved require tzif.is_readable(contents.zone.rule)
   claim before write_output(_, bytes) { tzif.spells(bytes, contents) }
-  claim before write_output(_, bytes) { not is_fat or tzif.spells_twice(bytes, contents) }
+  claim before write_output(_, bytes) { layout is :slim or tzif.spells_twice(bytes, contents) }
   claim if succeeds { write_output returned _ }
 
-  bytes = tzif.encode(contents, if is_fat { :fat } else { :slim }, years)
+  bytes = tzif.encode(contents, layout, years)
   write_output(out, bytes)
 }
 
 fn write_output(out: cli.File, bytes: [u8]) { io.save_or_print(out.path(), add => add(bytes)) }
 
 fn build(list: cli.FileOrDash, options: Build) -> u8 {
-  claim before save(_, _, is_fat, _) { is_fat == options.fat }
+  claim before save(_, _, layout, _) { (layout is :fat) == options.fat }
   claim before save(built, _, _, _) {
     any listing.parse(_) returned listed {
       has_only_a_rule = listed.zone.transitions.size == 0 and listed.zone.rule is not none
@@ -160,7 +160,8 @@ fn build(list: cli.FileOrDash, options: Build) -> u8 {
   text = io.reader_or_stdin(list.path()).read_all().utf8_lossy()
   listed = listing.parse(text) catch e { fail FileError { name: list.text(), problem: "{e}" } }
   zone = listed.zone.anchored(earliest_portable_instant)
-  save(Contents { zone, leaps: listed.leaps }, options.out, options.fat, span.all_time)
+  layout: Layout = if options.fat { :fat } else { :slim }
+  save(Contents { zone, leaps: listed.leaps }, options.out, layout, span.all_time)
   if misreading.warning(listed) is some(message) { warn(message, options.out) }
   exit_success
 }
@@ -183,29 +184,30 @@ fn inspect(name: cli.File, options: Inspect) -> u8 {
 
 fn trim_file(name: cli.File, options: Trim) -> u8 {
   // Whoever reads a file that has no 64-bit section may need the 32-bit one.
-  claim before save(_, _, is_fat, _) {
-    any load(_) returned file { is_fat == (options.fat or file.wide is none) }
+  claim before save(_, _, layout, _) {
+    any load(_) returned file { (layout is :fat) == (options.fat or file.wide is none) }
   }
 
-  claim before save(trimmed, _, _, _) {
+  claim before save(trimmed, _, layout, _) {
     any load(_) returned file {
       years = Span.of_years(options.from, options.to)
-      trimmed == trim.trim(file.contents(), years) and every instant in years.first..=years.last {
-        trimmed.zone.type_at(instant) == file.contents().zone.type_at(instant)
-      }
+      trimmed == trim.trim(file.contents(), years, layout)
+        and every instant in years.first..=years.last {
+          trimmed.zone.type_at(instant) == file.contents().zone.type_at(instant)
+        }
     }
   }
 
   check_not_input(options.out, name.path())
   original = load(name)
   years = Span.of_years(options.from, options.to)
-  trimmed = trim.trim(original.contents(), years)
-  save(trimmed, options.out, is_trimmed_fat(original, options.fat), years)
+  layout = trimmed_layout(original, options.fat)
+  save(trim.trim(original.contents(), years, layout), options.out, layout, years)
   exit_success
 }
 
-fn is_trimmed_fat(original: tzif.File, is_asked_for: Bool) -> Bool {
-  is_asked_for or original.narrow.version == 1
+fn trimmed_layout(original: tzif.File, is_fat_asked_for: Bool) -> Layout {
+  if is_fat_asked_for or original.narrow.version == 1 { :fat } else { :slim }
 }
 
 fn to_local(file: cli.File, text: Str) -> u8 {

@@ -6,7 +6,7 @@ import ./trim
 data Source { name: Text, list: Text, layout: tzif.Layout = :slim }
 
 fn Source.trimmed(self, years: Span) -> List<u8> {
-  tzif.encode(trim.trim(listing.parse(@list), years), @layout)
+  tzif.encode(trim.trim(listing.parse(@list), years, @layout), @layout, years)
 }
 
 fn image_of(sources: [Source], years: Span) -> Image {

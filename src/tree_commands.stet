@@ -99,7 +99,7 @@ spec fn is_trimmed_copy(bytes: [u8], name: Str, options: TrimTree) -> Bool {
 
 spec fn is_trim_of(bytes: [u8], original: tzif.File, years: Span, is_fat: Bool) -> Bool {
   opaque
-  trimmed = trim.trim(original.contents(), years)
+  trimmed = trim.trim(original.contents(), years, trimmed_layout(original, is_fat))
   tzif.encodes(bytes, trimmed, is_fat or original.narrow.version == 1)
     and lending.says_the_same(trimmed, original.contents(), years)
 }
@@ -113,7 +113,7 @@ spec fn keeps_promises(bytes: [u8], name: Str, options: TrimTree) -> Bool {
 
 spec fn serves(bytes: [u8], original: tzif.File, years: Span, is_fat: Bool) -> Bool {
   opaque
-  trimmed = trim.trim(original.contents(), years)
+  trimmed = trim.trim(original.contents(), years, trimmed_layout(original, is_fat))
   lending.answers_for(
     bytes,
     original.contents(),
@@ -170,8 +170,8 @@ fn trimmed_bytes(original: tzif.File, years: Span, is_fat: Bool) -> List<u8> {
     is_trim_of(result, original, years, is_fat) and lending.is_encoded(result)
   }
 
-  layout: tzif.Layout = if is_trimmed_fat(original, is_fat) { :fat } else { :slim }
-  trimmed = trim.trim(original.contents(), years)
+  layout = trimmed_layout(original, is_fat)
+  trimmed = trim.trim(original.contents(), years, layout)
   prove tzif.is_readable(trimmed.zone.rule)
   prove kept_years.agree(trimmed.zone, original.contents().zone, years)
   bytes = tzif.encode(trimmed, layout, years)

@@ -2,12 +2,13 @@
 import ./compare { agree, first_disagreement }
 import ./leap_seconds { LeapSeconds }
 import ./span { Span }
+import ./time_type { TimeType }
 import ./times { Instant, Offset }
-import ./tzif { Contents }
+import ./tzif { Contents, Layout, max_narrow_time, min_narrow_time }
 import ./zone { Transition, Zone, earliest_portable_instant }
 
 // Keeps these years both as UTC counts them and as the zone's own clocks do.
-pub fn trim(original: Contents, years: Span) -> Contents {
+pub fn trim(original: Contents, years: Span, layout: Layout = :slim) -> Contents {
   claim never panics
   claim every instant in years.first..=years.last {
     result.zone.type_at(instant) == original.zone.type_at(instant)
@@ -57,7 +58,28 @@ pub fn trim(original: Contents, years: Span) -> Contents {
     zone = zone.anchored(earliest_portable_instant)
   }
 
+  if layout is :fat and lead_in(zone, span) is some(standard) { zone.initial = standard }
   Contents { zone, leaps: original.leaps }
+}
+
+// dateutil only learns how much daylight-saving time saves by seeing it start, and otherwise puts
+// the clocks back late. If the span needs it to, this returns a standard time to put before it.
+fn lead_in(zone: Zone, span: Span) -> TimeType? {
+  claim if result is some(standard) {
+    zone.count_through(span.first) > 0
+      and any instant: Instant { standard == zone.type_at(instant) }
+  }
+
+  if span.first <= min_narrow_time or zone.count_through(span.first) == 0 { return none }
+  var at = span.first
+  while zone.type_at(at).is_dst {
+    through = zone.steady_through(at)
+    if through >= min(span.last, max_narrow_time) { return none }
+    at = through + 1
+  }
+
+  standard = zone.type_at(at)
+  if standard.offset < zone.type_at(span.first).offset { standard } else { none }
 }
 
 // Apart from a marker at either edge, each transition is one of the original's in the span, and the

@@ -3,7 +3,6 @@ import ./listing
 import ./odd_samples { OddSample }
 import ./samples { Sample, at, listed, new_york_bytes, probes }
 import ./span { WholeYear }
-import ./tzif { Layout }
 
 fn trimmed(zone: Zone, from: WholeYear?, to: WholeYear?) -> Text {
   listed(trim(Contents { zone }, Span.of_years(from, to))).trim_end()
@@ -98,6 +97,23 @@ test "a file with leap seconds keeps them, and the transitions in its span" {
   expect kept.zone.rule == new_york().rule
 }
 
+fn fat_initial(list: Str, from: WholeYear?, to: WholeYear?) -> Text {
+  "{trim(listing.parse(list), Span.of_years(from, to), :fat).zone.initial}"
+}
+
+test "a fat file leads in from standard time just if its first summer ends by going back" {
+  sydney = "initial +11:00 AEDT dst\nrule AEST-10AEDT,M10.1.0,M4.1.0/3"
+  expect fat_initial(sydney, each(1902, 2027, 2037), none) == "+10:00 AEST"
+  expect fat_initial(sydney, each(none, 1901, 2038), none) == "+11:00 AEDT dst"
+
+  war = "initial -04:00 EWT dst\n1945-08-14T23:00Z -04:00 EPT dst\n1945-09-30T06:00Z -05:00 EST"
+  expect fat_initial(war, 1943, 1945) == "-05:00 EST"
+  expect fat_initial(war, 1943, 1944) == "-04:00 EWT dst"
+
+  dublin = "initial +01:00 IST\nrule IST-1GMT0,M10.5.0,M3.5.0/1"
+  expect fat_initial(dublin, 2027, 2040) == "+00:00 GMT dst"
+}
+
 type NearbyYear = Int where 1998 <= it <= 2006
 
 test "a trimmed file gives the same answers within its span" (
@@ -108,7 +124,7 @@ test "a trimmed file gives the same answers within its span" (
 ) {
   zone = sample.zone()
   years = if span.is_in_order(from, to) { Span.of_years(from, to) } else { Span.of_years(to, from) }
-  bytes = tzif.encode(trim(Contents { zone }, years), layout)
+  bytes = tzif.encode(trim(Contents { zone }, years, layout), layout, years)
   kept = tzif.decode(bytes).contents().zone
   for time in (probes(zone) + probes(kept) + [years.first, years.last]).filter(
     time => years.has(time)
@@ -126,7 +142,7 @@ test "an odd file gives the same answers once it's trimmed" (
 ) {
   original = tzif.decode(tzif.encode(sample.contents(), :slim)).contents()
   years = Span.of_years(if has_start { 2001 } else { none }, if has_end { 2001 } else { none })
-  kept = tzif.decode(tzif.encode(trim(original, years), layout)).contents()
+  kept = tzif.decode(tzif.encode(trim(original, years, layout), layout, years)).contents()
   expect kept.leaps == original.leaps
   for time in sample.probes().filter(time => years.has(time)) {
     expect kept.zone.type_at(time) == original.zone.type_at(time)

@@ -60,8 +60,8 @@ fn version_for(contents: Contents) -> Version {
   if contents.zone.rule is some(rule) and rule.is_extended { 3 } else { 2 }
 }
 
-const min_narrow_time = -(1 << 31)
-const max_narrow_time = (1 << 31) - 1
+pub const min_narrow_time = -(1 << 31)
+pub const max_narrow_time = (1 << 31) - 1
 
 // Returns what 32-bit times can say of the contents. The rule's changes become transitions.
 fn narrowed(contents: Contents, years: Span) -> Contents {
