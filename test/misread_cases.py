@@ -6,7 +6,7 @@ import zoneinfo
 from datetime import datetime
 from pathlib import Path
 
-from readers import clock_seconds, dateutil_reader, run
+from readers import clock_seconds, dateutil_reader, go_reader, run
 
 HOUR = 3600
 
@@ -54,11 +54,20 @@ def check_first_autumn():
     expect_instant(DATEUTIL, path, "2027-04-04T03:30", "2027-04-03T17:30")
 
 
+def check_join_in_mid_season():
+    years = ["--from", 2027, "--to", 2040]
+    run("trim-tree", ZONES, "--only", "Asia", "--merge", "-o", "merged", *years)
+    for path in [trimmed(ZONES / "Asia/Gaza", *years), "merged/Asia/Gaza", "merged/Asia/Hebron"]:
+        expect_instant(GO, path, "2040-10-20T01:00", "2040-10-19T23:00")
+    expect_instant(GO, trimmed(ZONES / "Australia/Sydney"), "2007-10-27T16:00", "2007-10-27T06:00")
+
+
 ZONES = next((Path(top) for top in zoneinfo.TZPATH if Path(top, "UTC").exists()), None)
-DATEUTIL = dateutil_reader()
-if not (ZONES and DATEUTIL):
-    Path(os.environ["SKIP_FILE"]).write_text("it needs the time zone files and dateutil")
+DATEUTIL, GO = dateutil_reader(), go_reader()
+if not (ZONES and DATEUTIL and GO):
+    Path(os.environ["SKIP_FILE"]).write_text("it needs the time zone files, dateutil and Go")
     sys.exit()
 
 check_last_summer()
 check_first_autumn()
+check_join_in_mid_season()

@@ -1,5 +1,7 @@
 """Runs $PROGRAM and other readers of TZif, for the scripts in this folder."""
+import json
 import os
+import shutil
 import subprocess
 import time
 import zoneinfo
@@ -36,6 +38,8 @@ def python_zone(path, reader=zoneinfo.ZoneInfo):
 class PythonReader:
     """Asks one of Python's readers. `load` takes a path, and returns a tzinfo."""
 
+    finds_both = True
+
     def __init__(self, load):
         self.load = load
 
@@ -66,3 +70,31 @@ def dateutil_reader():
     except ImportError:
         return None
     return PythonReader(lambda path: tz.tzfile(str(path)))
+
+
+class GoReader:
+    """Answers as a PythonReader does, but finds just one instant for a repeated time."""
+
+    finds_both = False
+
+    def __init__(self):
+        source = Path(__file__).with_name("go_reader.go")
+        settings = {**os.environ, "GOCACHE": str(Path("go-cache").resolve())}
+        subprocess.run(["go", "build", "-o", "go-reader", source], env=settings, check=True)
+        pipes = {"stdin": subprocess.PIPE, "stdout": subprocess.PIPE}
+        self.process = subprocess.Popen(["./go-reader"], text=True, **pipes)
+
+    def ask(self, *words):
+        print(*words, sep="\t", file=self.process.stdin, flush=True)
+        return json.loads(self.process.stdout.readline())
+
+    def types(self, path, instants):
+        return [(offset, offset, name) for offset, name in self.ask("types", path, *instants)]
+
+    def instants(self, path, clocks):
+        return [{instant} for instant in self.ask("instants", path, *clocks)]
+
+
+def go_reader():
+    """Returns None if Go isn't installed."""
+    return GoReader() if shutil.which("go") else None
