@@ -6,7 +6,7 @@ import zoneinfo
 from datetime import datetime
 from pathlib import Path
 
-from readers import clock_seconds, dateutil_reader, go_reader, run
+from readers import PythonReader, clock_seconds, dateutil_reader, go_reader, python_zone, run
 
 HOUR = 3600
 
@@ -62,6 +62,19 @@ def check_join_in_mid_season():
     expect_instant(GO, trimmed(ZONES / "Australia/Sydney"), "2007-10-27T16:00", "2007-10-27T06:00")
 
 
+def check_join_as_clocks_go_back():
+    for initial in ["+01:00 CET", "+02:00 CEST dst"]:
+        listed = f"""
+            initial {initial}
+            2027-10-31T01:00Z +02:00 EET
+            2028-03-26T01:00Z +03:00 EEST dst
+            rule EET-2EEST,M3.5.0/3,M10.5.0/4
+            """
+        run("build", "-", "-o", "built", stdin=listed)
+        path = trimmed("built", "--from", 2027)
+        expect_instant(PythonReader(python_zone), path, "2027-10-31T03:30", "2027-10-31T01:30")
+
+
 ZONES = next((Path(top) for top in zoneinfo.TZPATH if Path(top, "UTC").exists()), None)
 DATEUTIL, GO = dateutil_reader(), go_reader()
 if not (ZONES and DATEUTIL and GO):
@@ -71,3 +84,4 @@ if not (ZONES and DATEUTIL and GO):
 check_last_summer()
 check_first_autumn()
 check_join_in_mid_season()
+check_join_as_clocks_go_back()
