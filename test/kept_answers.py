@@ -13,9 +13,10 @@ import zoneinfo
 from bisect import bisect_right
 from collections import Counter, namedtuple
 from datetime import datetime
+from itertools import pairwise
 from pathlib import Path
 
-from readers import clock_seconds, dateutil_reader, run
+from readers import PythonReader, dateutil_reader, go_reader, python_zone, run, seconds
 
 QUARTER, HOUR, DAY = 900, 3600, 86400
 
@@ -31,12 +32,12 @@ class Truth:
     """What tztrim says of a zone from 1890 to 2060, which other scripts check."""
 
     def __init__(self, path):
-        self.changes, self.types = [], []
+        self.path, self.changes, self.types = path, [], []
         years = ["--from", 1890, "--to", 2060, "--limit", 10_000]
         for line in run("compare", path, "unlike", *years, exit_code=1).splitlines():
             start, _, _, offset, name, *flag = line.split(" |")[0].split()
             zone = datetime.fromisoformat(f"2000-01-01T00:00{offset}")
-            self.changes.append(clock_seconds(datetime.fromisoformat(start)))
+            self.changes.append(seconds(start))
             self.types.append(Type(int(zone.utcoffset().total_seconds()), name, bool(flag)))
         self.offsets = {type_.offset for type_ in self.types}
 
@@ -52,19 +53,19 @@ class Truth:
     def instants(self, clock):
         return {clock - offset for offset in self.offsets if self.clock(clock - offset) == clock}
 
-    def probes(self, first, last):
+    def probes(self, years):
         """Returns the instants where a mistake would show, in these years in UTC or on the clocks."""
-        start, end = new_year(first), new_year(last + 1)
+        start, end = years.start, years.stop
         found = {edge + step for edge in (start, end) for step in (-1, 0)}
         found |= {at - self.type_at(at).offset for at in found}
         for i in range(max(self.index(start - DAY), 1), self.index(end + DAY) + 1):
             before, after = self.types[i - 1].offset, self.types[i].offset
             steps = [-1, 0, QUARTER, HOUR + QUARTER, 20 * DAY, -before, after - before - 1]
             found.update(self.changes[i] + step for step in steps)
-        return sorted(at for at in found if start <= at < end or start <= self.clock(at) < end)
+        return sorted(at for at in found if at in years or self.clock(at) in years)
 
 
-def mistakes(reader, path, truth, instants):
+def mistakes(reader, path, truth, instants, years):
     """Returns each instant that the reader gets wrong, with the direction."""
     clocks = [truth.clock(at) for at in instants]
     wrong = set()
@@ -73,7 +74,8 @@ def mistakes(reader, path, truth, instants):
         offset, name, _ = truth.type_at(at)
         if shown != (offset, offset, name):
             wrong.add((at, "to local"))
-        if found != truth.instants(clock):
+        right = truth.instants(clock)
+        if clock in years and not (found == right if reader.finds_both else found <= right):
             wrong.add((at, "to UTC"))
     return wrong
 
@@ -90,29 +92,43 @@ def is_guessed(truth, instant):
     return False
 
 
+def is_crowded(truth, instant):
+    """Whether it's near two transitions that are out of order on the clocks."""
+    lines = run("inspect", truth.path).splitlines()
+    listed = [seconds(line.split()[0]) for line in lines if line[0].isdigit()]
+    near = sorted(at for at in {*listed, *truth.changes} if abs(at - instant) < DAY)
+    clocks = [(truth.clock(at - 1) + 1, truth.clock(at)) for at in near]
+    return any(max(earlier) >= min(later) for earlier, later in pairwise(clocks))
+
+
 def is_excused(name, truth, instant):
-    return name == "dateutil" and (not -(2**31) <= instant < 2**31 - 1 or is_guessed(truth, instant))
+    if name == "dateutil":
+        return not -(2**31) <= instant < 2**31 - 1 or is_guessed(truth, instant)
+    return name == "zoneinfo" and is_crowded(truth, instant)
 
 
 def check_copy(original, copy, first, last, readers):
+    """A made-up zone's copy has to be read as well as its long form, even if the short one isn't."""
+    original = str(original).replace("-short", "-long")
     truth = Truth(original)
-    instants = truth.probes(first or 1891, last or 2059)
+    years = range(new_year(first or 1891), new_year((last or 2059) + 1))
+    instants = truth.probes(years)
     for name in readers:
         tally[name] += len(instants)
-        wrong = mistakes(READERS[name], copy, truth, instants)
-        wrong = {(at, way) for at, way in wrong if not is_excused(name, truth, at)}
+        wrong = mistakes(READERS[name], copy, truth, instants, years)
         if wrong:
-            wrong -= mistakes(READERS[name], original, truth, [at for at, _ in wrong])
+            wrong -= mistakes(READERS[name], original, truth, [at for at, _ in wrong], years)
+        wrong = {(at, way) for at, way in wrong if not is_excused(name, truth, at)}
         if wrong:
             failures.append(f"{name} misreads {copy} at {min(wrong)}")
 
 
 def check_tree(source, first, last, is_fat):
     options = ["--fat"] * is_fat + ["--from", first] * bool(first) + ["--to", last] * bool(last)
-    readers = [name for name in READERS if (name == "dateutil") == is_fat]
+    readers = [name for name in READERS if is_fat or name != "dateutil"]
     seen = set()
     for merge in [[], ["--merge"]]:
-        out = Path("".join(map(str, [source, *options, *merge])))
+        out = Path("".join(map(str, [source, "-copy", *options, *merge])))
         run("trim-tree", source, "-o", out, *options, *merge)
         for original in sorted(Path(source).iterdir()):
             copy = out / original.name
@@ -189,17 +205,21 @@ def make_up(folder, seeds):
         build(f"{folder}/{seed}-long", needed + predicted)
 
 
-READERS = {name: reader for name, reader in [("dateutil", dateutil_reader())] if reader}
+READERS = {"zoneinfo": PythonReader(python_zone), "dateutil": dateutil_reader(), "Go": go_reader()}
+READERS = {name: reader for name, reader in READERS.items() if reader}
 tally, failures = Counter(), []
 build("unlike", ["initial +00:00 unlike"])
 
 first_seed, count = map(int, sys.argv[1:] or [0, 200])
 make_up("made-up", range(first_seed, first_seed + count))
 for span in [(2001, 2001), (2002, 2003), (None, 2004)]:
+    check_tree("made-up", *span, is_fat=False)
     check_tree("made-up", *span, is_fat=True)
 
 if copy_installed("installed"):
+    check_tree("installed", None, None, is_fat=False)
     for span in [(1940, 1950), (1990, 2000), (2027, 2030), (2027, 2040)]:
+        check_tree("installed", *span, is_fat=False)
         check_tree("installed", *span, is_fat=True)
 
 assert not failures, "\n".join([f"{len(failures)} failures:", *failures[:20]])

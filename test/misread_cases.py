@@ -3,16 +3,11 @@
 import os
 import sys
 import zoneinfo
-from datetime import datetime
 from pathlib import Path
 
-from readers import PythonReader, clock_seconds, dateutil_reader, go_reader, python_zone, run
+from readers import PythonReader, dateutil_reader, go_reader, python_zone, run, seconds
 
 HOUR = 3600
-
-
-def seconds(text):
-    return clock_seconds(datetime.fromisoformat(text))
 
 
 def trimmed(path, *options):

@@ -63,6 +63,10 @@ def clock_seconds(local):
     return (local.replace(tzinfo=timezone.utc) - EPOCH) // timedelta(seconds=1)
 
 
+def seconds(text):
+    return clock_seconds(datetime.fromisoformat(text))
+
+
 def dateutil_reader():
     """It reads only the 32-bit section. Returns None if it isn't installed."""
     try:
