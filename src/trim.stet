@@ -1,5 +1,6 @@
 // Makes a smaller zone that gives the same answers within a span.
 import ./compare { agree, first_disagreement }
+import ./joining { is_misjoined }
 import ./leap_seconds { LeapSeconds }
 import ./span { Span }
 import ./time_type { TimeType }
@@ -28,10 +29,12 @@ pub fn trim(original: Contents, years: Span, layout: Layout = :slim) -> Contents
     }
   }
 
-  // Some readers search by local time. So on the zone's clocks, as in UTC, an added transition
+  // Some readers search by local time. So on the zone's clocks, as in UTC, an added marker
   // comes before all of these years, or after them.
   claim every added in result.zone.transitions {
-    if added.at > earliest_portable_instant and not original.zone.transitions.has(added) {
+    if added.at > earliest_portable_instant
+        and not original.zone.transitions.has(added)
+        and not mends_join(added, original, kept_span(original, years)) {
       every instant in years.first..=years.last {
         (added.at <= instant)
           == (added.at + added.to.offset <= instant + original.zone.type_at(instant).offset)
@@ -51,6 +54,7 @@ pub fn trim(original: Contents, years: Span, layout: Layout = :slim) -> Contents
 
   span = kept_span(original, years)
   var zone = cut(original.zone, span, earliest_handover(original))
+  if is_misjoined(zone) { zone = rejoined(zone, span, original.leaps) }
   if span.first > Int.min_value() or original.zone.count_through(span.first) > 0 {
     zone = zone.anchored(span.first)
   } else if zone.transitions.size > 0 {
@@ -60,6 +64,29 @@ pub fn trim(original: Contents, years: Span, layout: Layout = :slim) -> Contents
 
   if layout is :fat and lead_in(zone, span) is some(standard) { zone.initial = standard }
   Contents { zone, leaps: original.leaps }
+}
+
+// Lists the rule's next change too, since any reader can join a rule at one of its own changes. If
+// the rule then has no more to say in the span, an end marker takes its place.
+fn rejoined(take zone: Zone, span: Span, leaps: LeapSeconds) -> Zone {
+  var transitions = copy zone.transitions, last = zone.settles_at()
+  if next_change(zone, last, span) is some(at) {
+    if leaps.removes(at) { return zone }
+    transitions.push(Transition { at, to: zone.type_at(at) })
+    last = at
+  }
+
+  if span.last == Int.max_value() or next_change(zone, last, span) is not none {
+    return Zone { initial: zone.initial, transitions, rule: zone.rule }
+  }
+
+  transitions.push(Transition { at: span.last + 1, to: zone.type_at(span.last) })
+  Zone { initial: zone.initial, transitions, rule: none }
+}
+
+fn next_change(zone: Zone, after: Instant, span: Span) -> Instant? {
+  steady = Zone { initial: zone.type_at(after), transitions: [], rule: none }
+  first_disagreement(zone, steady, Span { first: after, last: span.last })
 }
 
 // dateutil only learns how much daylight-saving time saves by seeing it start, and otherwise puts
@@ -82,8 +109,8 @@ fn lead_in(zone: Zone, span: Span) -> TimeType? {
   if standard.offset < zone.type_at(span.first).offset { standard } else { none }
 }
 
-// Apart from a marker at either edge, each transition is one of the original's in the span, and the
-// rule couldn't have taken over before it.
+// Apart from a marker at either edge, and one that mends the join, each transition is one of the
+// original's in the span, and the rule couldn't have taken over before it.
 spec fn has_only_needed_transitions(trimmed: Zone, original: Contents, span: Span) -> Bool {
   every kept in trimmed.transitions {
     is_marker = kept.at == span.first
@@ -93,8 +120,25 @@ spec fn has_only_needed_transitions(trimmed: Zone, original: Contents, span: Spa
       readers_trust_rule(original, from) and rule_can_take_over(original.zone, span, from)
     }
 
-    is_marker or (span.has(kept.at) and original.zone.transitions.has(kept) and not is_replaceable)
+    is_marker
+      or mends_join(kept, original, span)
+      or (span.has(kept.at) and original.zone.transitions.has(kept) and not is_replaceable)
   }
+}
+
+// Whether it's the first change in the span after a join that other readers would misread.
+spec fn mends_join(kept: Transition, original: Contents, span: Span) -> Bool {
+  shortest = cut(original.zone, span, earliest_handover(original))
+  is_misjoined(shortest) and is_next_change(kept, shortest, span)
+}
+
+spec fn is_next_change(change: Transition, zone: Zone, span: Span) -> Bool {
+  span.has(change.at)
+    and change.at > zone.settles_at()
+    and change.to == zone.type_at(change.at)
+    and every instant in zone.settles_at()..=change.at {
+      (zone.type_at(instant) == zone.type_at(zone.settles_at())) == (instant < change.at)
+    }
 }
 
 // A rule applies from a file's last transition on, or throughout if it has none.

@@ -97,6 +97,27 @@ test "a file with leap seconds keeps them, and the transitions in its span" {
   expect kept.zone.rule == new_york().rule
 }
 
+const eet_join = """
+  initial +01:00 CET
+  2027-10-31T01:00:00Z +02:00 EET
+  """
+
+const eet_summer = "2028-03-26T01:00:00Z +03:00 EEST dst"
+const eet_rule = "rule EET-2EEST,M3.5.0/3,M10.5.0/4"
+
+test "a join that others would misread is followed by the rule's next change, listed or not" {
+  zone = listing.parse("{eet_join}\n{each(eet_summer, "")}\n{eet_rule}").zone
+  expect trimmed(zone, 2027, each(none, 2028)) == "{eet_join}\n{eet_summer}\n{eet_rule}"
+  expect trimmed(zone, 2027, 2027) == "{eet_join}\n2028-01-01T03:00:00Z +02:00 EET"
+  expect trimmed(zone, 2028, 2028)
+    == "initial +02:00 EET\n2027-12-31T21:00:00Z +02:00 EET\n{eet_rule}"
+}
+
+test "a join stays as it is if a leap second removes the rule's next change" {
+  original = listing.parse("{eet_join}\n{eet_rule}\nleap {at("2028-03-26T01:00Z")} -1")
+  expect trim(original, Span.of_years(2027, none)) == original
+}
+
 fn fat_initial(list: Str, from: WholeYear?, to: WholeYear?) -> Text {
   "{trim(listing.parse(list), Span.of_years(from, to), :fat).zone.initial}"
 }
@@ -186,6 +207,15 @@ fn fewest_transitions(
   inside
 }
 
+// Whether the rule would take over after these transitions in a way that other readers misread.
+fn is_bad_handover(zone: Zone, kept: Span, transitions: [Transition]) -> Bool {
+  is_rule_kept = zone.settles_at() <= kept.last
+    or zone.transitions.any(
+      other => (transitions.last()?.at else kept.last) < other.at <= kept.last
+    )
+  is_rule_kept and is_misjoined(Zone.checked(zone.type_at(kept.first), copy transitions, zone.rule))
+}
+
 test "a trimmed file has just the transitions that it needs" (
   sample: Sample,
   from: NearbyYear?,
@@ -206,11 +236,24 @@ test "a trimmed file has just the transitions that it needs" (
     }
 
     is_read_right = not has_leaps and sample.pattern is :northern | :southern
-    needed = fewest_transitions(
+    var needed = fewest_transitions(
       zone,
       kept,
       instant => sample.pattern is :fixed or (is_read_right and instant >= 0),
     )
+
+    is_rejoined = is_bad_handover(zone, kept, needed)
+    if is_rejoined and zone.rule is some(rule) {
+      join = needed[needed.size - 1]
+      var through = join.at
+      while through < kept.last and rule.type_at(through + 1) == join.to {
+        through = rule.steady_through(through + 1)
+      }
+
+      if through < kept.last {
+        needed.push(Transition { at: through + 1, to: rule.type_at(through + 1) })
+      }
+    }
 
     // Beyond those, it may only have a transition at either edge that changes nothing.
     var found = copy trim(Contents { zone, leaps }, years).zone.transitions
@@ -218,8 +261,8 @@ test "a trimmed file has just the transitions that it needs" (
     if found.first() == Transition { at: start, to: zone.type_at(start) } { found.remove(0) }
 
     if found.last() is some(end) and end.at - 1 == kept.last and end.to == zone.type_at(kept.last) {
-      expect needed.size > 0
-        and needed.last() == zone.transitions.last_where(transition => transition.at <= kept.last)
+      last_listed = zone.transitions.last_where(transition => transition.at <= kept.last)
+      expect needed.size > 0 and (is_rejoined or needed.last() == last_listed)
       _ = found.pop()
     }
 
