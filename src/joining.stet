@@ -15,28 +15,39 @@ pub fn is_misjoined(zone: Zone) -> Bool {
   rule = zone.rule else return false
   if not rule.has_daylight() { return false }
   at = Readable.of(zone.settles_at()) else return false
-  before = zone.type_at(at - 1).offset
-  misleads_go(zone, rule, at, before) or misleads_python(rule, at, before)
+  misleads_go(zone, rule, at) or misleads_python(rule, at, zone.type_at(at - 1).offset)
 }
 
-// Go first looks up a local time as if it were UTC. If that lands in the rule's first season, it
-// keeps the season's offset for any instant of that season and year, even one before the join.
-fn misleads_go(zone: Zone, rule: Rule, at: Readable, before: Offset) -> Bool {
+// Go first looks up a local time as if it were UTC. If that lands after the join, it keeps the
+// rule's offset for any instant of the same season, even one before the join.
+fn misleads_go(zone: Zone, rule: Rule, at: Readable) -> Bool {
+  offset = rule.type_at(at).offset
+  guesses = early_guesses(rule, at) else return false
+  var from = guesses.first
+  while from <= guesses.last {
+    through = min(zone.steady_through(from), guesses.last)
+    right = zone.type_at(from).offset
+    is_shown = [from, through].any(guess => zone.type_at(guess + offset - right).offset == right)
+    if right != offset and is_shown { return true }
+    from = through + 1
+  }
+
+  false
+}
+
+// Returns the instants before the join that Go finds in that way. Its seasons stop at New Year in
+// UTC, or after 365 days.
+fn early_guesses(rule: Rule, at: Readable) -> Span? {
   offset = rule.type_at(at).offset
   year_number = Date.from_day_number(at.floor_div(seconds_per_day)).year
   year = Span.of_years(year_number, year_number)
   var first = max(at - offset, year.first)
   while rule.steady_through(first) < at { first = rule.steady_through(first) + 1 }
 
-  // Any later local time is skipped, comes after the join or is looked up in another season.
-  last_local = min(at + min(before, offset) - 1, min(rule.steady_through(at), year.last))
-  last = last_local - offset
-  first <= last and not keeps_offset(zone, offset, Span { first, last })
-}
-
-fn keeps_offset(zone: Zone, offset: Offset, span: Span) -> Bool {
-  changes = zone.transitions[zone.count_through(span.first)..zone.count_through(span.last)]
-  zone.type_at(span.first).offset == offset and changes.all(change => change.to.offset == offset)
+  season_last = min(rule.steady_through(at), year.last)
+  var last = min(at - 1, season_last - offset)
+  if season_last == year.last { last = min(last, year.first + 365 * seconds_per_day - 1) }
+  if first <= last { Span { first, last } } else { none }
 }
 
 // Python leaves each local time after the join to the rule alone, and none before it. That goes

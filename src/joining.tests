@@ -16,6 +16,7 @@ test "Go misreads a new offset in mid-season, east of UTC" {
   join = "2027-06-01T00:00Z +03:00 EEST dst"
   expect misjoins(each("+02:00 EET", "+04:00 +04"), join, eet)
   expect misjoins("+02:00 EET", "2027-05-31T23:00Z +03:00 MSK\n{join}", eet)
+  expect not misjoins("+02:00 EET", "2027-05-31T22:00Z +03:00 MSK\n{join}", eet)
   expect not misjoins("+03:00 MSK", join, eet)
   expect not misjoins("+00:00 GMT", join, eet)  // The clocks skip all of those times.
   expect not misjoins("+02:00 EET", "2027-06-01T00:00Z +03:00 MSK", "MSK-3")
@@ -26,6 +27,7 @@ test "Go's seasons start afresh each year" {
   expect not misjoins("+01:00 CET", "2027-01-01T01:00Z +02:00 EET", eet)
   expect misjoins("+01:00 CET", "2027-01-01T01:00:01Z +02:00 EET", eet)
   expect misjoins("+01:00 CET", "2026-12-31T23:59:59Z +02:00 EET", eet)
+  expect not misjoins("+01:00 CET", "2028-12-31T23:00Z +02:00 EET", eet)
 }
 
 test "Python misreads a join near where the rule puts its clocks back" {

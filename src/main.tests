@@ -275,3 +275,34 @@ test "build warns of a rule that others misread, and no other command does" with
     expect failed.exit_code == 2 and not failed.stderr.contains("warning")
   })
 }
+
+test "build warns of a join that others misread, and writes just what's listed" with scenarios {
+  with_tool(() => {
+    list = each(
+      "initial +10:00 AEST\n2030-10-05T16:00:00Z +11:00 AEDT dst\nrule AEST-10AEDT,M9.1.0,M4.1.0/3",
+      "initial +01:00 CET\n2027-10-31T01:00:00Z +02:00 EET\nrule EET-2EEST,M3.5.0/3,M10.5.0/4",
+    )
+
+    expect run_command("build - -o late", input: list)
+      == warned("it doesn't join smoothly onto the last transition")
+    expect read_file_bytes("late") == tzif.encode(listing.parse(list), :slim)
+    expect listed("late") == list
+  })
+}
+
+test "a fat file that ends in summer is built and trimmed without a word" with scenarios {
+  with_tool(() => {
+    list = """
+      initial +10:00 AEST
+      1999-10-30T16:00Z +11:00 AEDT dst
+      2000-03-25T16:00Z +10:00 AEST
+      2000-08-26T16:00Z +11:00 AEDT dst
+      2001-03-24T16:00Z +10:00 AEST
+      rule AEST-10
+      """
+    expect run_command("build - -o south", input: list) == CommandResult {}
+    expect run_command("trim south --from 2000 --to 2000 --fat -o small") == CommandResult {}
+    expect run_command("compare --32-bit south small --from 2000 --to 2000") == CommandResult {}
+    expect run_command("compare --32-bit small small") == CommandResult {}
+  })
+}

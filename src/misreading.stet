@@ -1,4 +1,5 @@
 // Why other readers may get a rule's daylight-saving time wrong. README.md has the details.
+import ./joining { is_misjoined }
 import ./kept_years { is_kept }
 import ./span { Span }
 import ./times { Instant }
@@ -8,6 +9,7 @@ pub table Reason | text: Str {
   before_1970    | "it applies before 1970"
   leap_seconds   | "the file has leap seconds"
   odd_dates      | "its dates are unusual"
+  bad_join       | "it doesn't join smoothly onto the last transition"
 }
 
 pub fn reasons(contents: Contents) -> List<Reason> {
@@ -16,6 +18,7 @@ pub fn reasons(contents: Contents) -> List<Reason> {
     == (has_daylight and every transition in contents.zone.transitions { transition.at < 0 })
   claim result.has(:leap_seconds) == (has_daylight and contents.leaps.records.size > 0)
   claim result.has(:odd_dates) == (has_daylight and contents.zone.rule?.is_portable == false)
+  claim result.has(:bad_join) == is_misjoined(contents.zone)
 
   rule = contents.zone.rule else return []
   if not rule.has_daylight() { return [] }
@@ -23,6 +26,7 @@ pub fn reasons(contents: Contents) -> List<Reason> {
   if contents.zone.settles_at() < 0 { found.push(:before_1970) }
   if contents.leaps.records.size > 0 { found.push(:leap_seconds) }
   if not rule.is_portable { found.push(:odd_dates) }
+  if is_misjoined(contents.zone) { found.push(:bad_join) }
   found
 }
 

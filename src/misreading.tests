@@ -4,7 +4,7 @@ import ./samples { us_rule }
 // Returns the words that name the reasons in this list's warning.
 fn named(lines: Str) -> Text? {
   line = try warning(listing.parse("initial -05:00 EST\n{lines}"))
-  "1970 leap dates".words().filter(word => line.contains(word)).join(" ")
+  "1970 leap dates join".words().filter(word => line.contains(word)).join(" ")
 }
 
 test "a warning gives just the reasons that hold" {
@@ -22,6 +22,9 @@ test "a warning gives just the reasons that hold" {
   if is_odd { expected.push("dates") }
   expect found == if expected.is_empty() { none } else { expected.join(" ") }
 }
+
+expect named("1969-11-02T06:00Z -05:00 EST\nleap 78796800 1\nrule EST5EDT,J59,M11.1.0")
+  == "1970 leap dates join"
 
 expect named("rule {us_rule}") == "1970"
 expect named("leap 78796800 1") is none

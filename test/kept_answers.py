@@ -195,14 +195,31 @@ def build(path, lines):
     return run("build", "-", "-o", path, "--fat", stdin="\n".join(lines), stream="stderr")
 
 
+def check_warning(name, join, warning):
+    """build has to warn just if a reader gets the short form wrong where it gets the long one right."""
+    truth = Truth(f"{name}-long")
+    instants = [join + step * QUARTER + nudge for step in range(-56, 16) for nudge in (-1, 0, 1)]
+    years = range(new_year(2000), new_year(2003))
+    is_misread = any(
+        mistakes(reader, f"{name}-short", truth, instants, years)
+        - mistakes(reader, f"{name}-long", truth, instants, years)
+        for reader in (READERS["Go"], READERS["zoneinfo"])
+    )
+    tally["warnings"] += bool(warning)
+    if is_misread != bool(warning) and not is_crowded(truth, join):
+        failures.append(f"{name}-short is {'misread' if is_misread else 'fine'}: {warning!r}")
+
+
 def make_up(folder, seeds):
     for number, rule in enumerate(RULES):
         build(f"rule-{number}", ["initial +00:00 XXX", f"rule {rule}"])
     Path(folder).mkdir()
     for seed in seeds:
         needed, predicted = draw_list(random.Random(seed))
-        build(f"{folder}/{seed}-short", needed)
-        build(f"{folder}/{seed}-long", needed + predicted)
+        warning = build(f"{folder}/{seed}-short", needed)
+        assert not build(f"{folder}/{seed}-long", needed + predicted), seed
+        if "Go" in READERS:
+            check_warning(f"{folder}/{seed}", int(needed[-1].split()[0][1:]), warning)
 
 
 READERS = {"zoneinfo": PythonReader(python_zone), "dateutil": dateutil_reader(), "Go": go_reader()}

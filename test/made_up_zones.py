@@ -199,12 +199,26 @@ def check_readers(zone, path, instants, changes, has_rule=True):
             assert answer == expected[: len(answer)], (path, name, instant, answer, expected)
 
 
+def joins_at_a_change(zone):
+    """Whether the last transition is one that the rule makes, with no other change near it."""
+    last = zone.transitions[-1][0]
+    changes = changes_of(zone, range(year_of(last) - 1, year_of(last) + 2))
+    return (
+        type_at(zone, last - 1) == rule_type_at(zone.rule, last - 1) != type_at(zone, last)
+        and sum(abs(at - last) < 2 * DAY for at in changes) == 1
+    )
+
+
 def check_warning(zone, warning):
-    """build has to warn just where check_readers could excuse a reader, and say why."""
+    """build has to warn just where check_readers could excuse a reader, and say why.
+
+    It may also warn of an odd join. kept_answers.py checks just which of those it warns of.
+    """
     reasons = {
         "1970": is_ruled(zone, -1),
         "leap": zone.leaps,
         "dates": excused_readers(zone._replace(leaps=[])),
+        "join": "join" in warning and not joins_at_a_change(zone),
     }
     expected = [word for word in reasons if reasons[word] and zone.rule and zone.rule.daylight]
     assert [word for word in reasons if word in warning] == expected, warning
