@@ -306,3 +306,22 @@ test "a fat file that ends in summer is built and trimmed without a word" with s
     expect run_command("compare --32-bit small small") == CommandResult {}
   })
 }
+
+test "build warns of a file that Python can't load, and writes just what's listed" with scenarios {
+  with_tool(() => {
+    rule =
+      each("EST5EDT,M3.2.0/2:0,M11.1.0", "EST5:0", "EST5EDT,M3.02.0,M11.1.0", "EST5EDT,J0060,J300")
+    start = "tztrim: warning: other readers may fail to load the file, since"
+    for (list, because) in [
+      (
+        "initial -05:00 EST\n2020-01-01T00:00:00Z -05:00 EST\nrule {rule}",
+        "a number in its rule has too many or too few digits",
+      ),
+      ("initial +01:00 M%C9Z", "an abbreviation isn't UTF-8"),
+    ] {
+      expect run_command("build - -o odd", input: list)
+        == CommandResult { stderr: "{start} {because}\n" }
+      expect read_file_bytes("odd") == tzif.encode(listing.parse(list), :slim)
+    }
+  })
+}
