@@ -39,6 +39,7 @@ None.
 - If a leap second removes the second where `trim` would add a transition, the span grows by a second. If it removes the one where the rule changes, the 32-bit section has that change a second later.
 - `compare` counts a difference in the offset, the abbreviation or the daylight-saving flag.
 - `build` leaves out its warning if standard error leads to the output itself, as with `-o /dev/stdout 2>&1`, since rule 10 comes first.
+- If `build` has reasons to warn both that a file may not load and that its rule may be misread, its one line gives both, in that order.
 - A rule's change at the very midnight that ends its year counts as inside that year, both for `build`'s warning and for `trim`.
 - A list's lines may end with LF, CR LF or CR.
 - In a list, an abbreviation's bytes other than letters, digits, + and - are written as %XX, and an empty one as `""`.

@@ -152,7 +152,9 @@ fn build(list: cli.FileOrDash, options: Build) -> u8 {
 
   claim if succeeds {
     any listing.parse(_) returned listed {
-      warn.calls.size == if misreading.reasons(listed).is_empty() { 0 } else { 1 }
+      is_safe =
+        misreading.reasons(listed).is_empty() and misreading.obstacles(listed.zone).is_empty()
+      warn.calls.size == if is_safe { 0 } else { 1 }
     }
   }
 

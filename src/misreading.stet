@@ -1,9 +1,11 @@
-// Why other readers may get a rule's daylight-saving time wrong. README.md has the details.
+// Why other readers may get a file's rule wrong, or fail to load it. README.md has the details.
 import ./joining { is_misjoined }
 import ./kept_years { is_kept }
 import ./span { Span }
+import ./time_type { TimeType }
 import ./times { Instant }
 import ./tzif { Contents }
+import ./zone { Zone }
 
 pub table Reason | text: Str {
   before_1970    | "it applies before 1970"
@@ -30,13 +32,42 @@ pub fn reasons(contents: Contents) -> List<Reason> {
   found
 }
 
-pub fn warning(contents: Contents) -> Text? {
-  claim (result is none) == reasons(contents).is_empty()
+// Why Python can't load a file at all.
+pub table Obstacle | text: Str {
+  odd_digits       | "a number in its rule has too many or too few digits"
+  not_utf8         | "an abbreviation isn't UTF-8"
+}
 
-  found = reasons(contents)
-  if found.is_empty() { return none }
-  because = found.map(reason => reason.text).join(" and ")
-  "other readers may misread the rule, since {because}: list the transitions that matter"
+pub fn obstacles(zone: Zone) -> List<Obstacle> {
+  var found = List<Obstacle>()
+  if zone.rule?.has_usual_digits() == false { found.push(:odd_digits) }
+  if not is_utf8(zone.initial) or not zone.transitions.all(transition => is_utf8(transition.to)) {
+    found.push(:not_utf8)
+  }
+
+  found
+}
+
+fn is_utf8(time_type: TimeType) -> Bool { time_type.abbreviation.value.utf8() is not none }
+
+pub fn warning(contents: Contents) -> Text? {
+  claim (result is none) == (reasons(contents).is_empty() and obstacles(contents.zone).is_empty())
+
+  var parts = List<Text>()
+  unloadable = obstacles(contents.zone).map(obstacle => obstacle.text)
+  if not unloadable.is_empty() {
+    parts.push("other readers may fail to load the file, since {unloadable.join(" and ")}")
+  }
+
+  misread = reasons(contents).map(reason => reason.text)
+  if not misread.is_empty() {
+    because = misread.join(" and ")
+    parts.push(
+      "other readers may misread the rule, since {because}: list the transitions that matter"
+    )
+  }
+
+  if parts.is_empty() { none } else { parts.join("; ") }
 }
 
 // Whether the file leaves this instant to a rule that other readers may get wrong there.

@@ -30,6 +30,17 @@ expect named("rule {us_rule}") == "1970"
 expect named("leap 78796800 1") is none
 expect named("leap 78796800 1\nrule EST5") is none
 
+test "one line gives every reason, of both kinds" {
+  list =
+    listing.parse("initial -05:00 EST\n@-9 -05:00 %FF\n@-8 -05:00 EST\nrule EST5:0EDT,J59,J300")
+  expect warning(list)
+    == [
+      "other readers may fail to load the file, since a number in its rule has too many or too few",
+      "digits and an abbreviation isn't UTF-8; other readers may misread the rule, since it applies",
+      "before 1970 and its dates are unusual: list the transitions that matter",
+    ].join(" ")
+}
+
 test "each kind of date that README.md lists gets a warning" {
   dates = each(
     "J1/0,J365/25",   // outside its year on the zone's clocks

@@ -49,6 +49,27 @@ const max_offset_hours = 24
 const max_change_hours = 167
 const default_change_time = 2 * seconds_per_hour
 
+// Whether each number has as many digits as Python insists on.
+pub fn Rule.has_usual_digits(self) -> Bool {
+  text = @text.bytes
+  var at = 0
+  while at < text.size {
+    if text[at] == '<' { at = text.skip(at + 1, time_type.portable_bytes) }
+    count = text.skip(at + 1, digits) - at - 1
+    is_usual = match text[at] {
+      ':' => count == 2
+      '.' => count == 1
+      'M' if text[..at].ends_with(",") => count <= 2
+      else => count <= 3
+    }
+
+    if not is_usual { return false }
+    at += 1 + count
+  }
+
+  true
+}
+
 pub data Malformed { column: Int, message: Text }
 
 pub Malformed is Shown {

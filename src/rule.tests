@@ -85,6 +85,16 @@ test "a rule is portable unless glibc or Python would misread it" {
   }
 }
 
+test "a rule's digits are usual unless Python would refuse them" {
+  for text in ["EST005", "<+0545>-5:45", "AAM005", "MMM5EDT,M03.2.0/-002:00:00,J060", "<000>0"] {
+    expect Rule.parse(text).has_usual_digits()
+  }
+
+  for text in ["EST0005", "<+05>-5:0", "EST5:00:000", "EST5EDT,M003.2.0,1", "EST5EDT,1,M3.2.00"] {
+    expect not Rule.parse(text).has_usual_digits()
+  }
+}
+
 test "a malformed rule is refused" {
   for text in [
     "", "EST", "ES5", "<EST5", "EST25", "EST5:60", "EST+-5", "EST5 ", "EST5EDT", "EST5EDT,M3.2.0",
