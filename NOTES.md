@@ -55,4 +55,5 @@ None.
 - A killed `trim-tree` may leave a hidden `.partial-tree-of-…` folder beside FOLDER, which the next run that makes FOLDER removes.
 - With `--merge`, chosen zones are alike if `compare` finds no difference between their originals in the years. Each gets the smallest of the files that they'd have had without it, and of equally small ones, that of the name which sorts first by bytes.
 - Each name's promises come before merging. Where that file would break rule 11 for a zone, the zone gets the smallest of the image's files that doesn't, which may be its own. So a version 1 zone only takes a file with a full 32-bit section, though it may lend its own to any zone.
+- A file that Python can't load is only lent to a zone whose own file has each of the same faults.
 - For a shared file, rule 11 is about what it answers within the years, and its leap table. Its closing rule, its markers and its transitions are those of the zone that lent it.

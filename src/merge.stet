@@ -3,19 +3,26 @@ import system
 import ./image { Image }
 import ./kept_years
 import ./lending { is_encoded, lending_is_safe, replaces, stands_in }
-import ./misreading
+import ./misreading { Obstacle }
 import ./span { Span }
 import ./tzif { Contents }
 
 // One of an image's distinct files. In the years, it answers just as its zones' originals do.
-type Stored { bytes: [u8], names: [Text], contents: Contents, is_fat: Bool }
+type Stored {
+  bytes: [u8],
+  names: [Text],
+  contents: Contents,
+  is_fat: Bool,
+  obstacles: List<Obstacle>,
+}
   claim every contents: Contents, is_fat: Bool {
     if tzif.encodes(@bytes, contents, is_fat) { @contents == contents and @is_fat == is_fat }
   }
 
 fn Stored.new(bytes: [u8], names: [Text]) -> Stored {
   file = tzif.decode(bytes)
-  Stored { bytes, names, contents: file.contents(), is_fat: file.is_fat() }
+  obstacles = misreading.obstacles(file.contents().zone)
+  Stored { bytes, names, contents: file.contents(), is_fat: file.is_fat(), obstacles }
 }
 
 // Gives each name the smallest file that can stand in for its own.
@@ -119,6 +126,7 @@ fn can_stand_in(lent: Stored, own: Stored, years: Span) -> Bool {
 
   (lent.is_fat or not own.is_fat)
     and lent.contents.leaps == own.contents.leaps
+    and lent.obstacles.all(obstacle => own.obstacles.has(obstacle))
     and misreading.is_read_as_well(lent.contents, own.contents, years)
     and kept_years.first_disagreement(lent.contents.zone, own.contents.zone, years) is none
 }

@@ -90,6 +90,20 @@ test "a zone doesn't lose the transitions that other readers need" {
   expect lenders(sources, Span.of_years(1965, 1980)) == ["listed", "ruled"]
 }
 
+test "a file that Python can't load is only lent to a zone with the same trouble" {
+  sources = [
+    Source { name: "digits", list: "{est}\nrule EST5:0" },
+    Source { name: "more digits", list: "{est}\nrule EST5:000" },
+    Source { name: "usual", list: "{est}\nrule EST5:00:00" },
+  ]
+
+  expect lenders(sources) == ["digits", "digits", "usual"]
+
+  change = "2000-12-31T23:00Z -05:00 EST"
+  named = ["%FF", "ABC"].map(name => Source { name, list: "initial -05:00 {name}\n{change}" })
+  expect lenders(named) == ["%FF", "ABC"]
+}
+
 // The parts of a generated zone. There are few, so that zones are often alike.
 table Start | lines: Str {
   steady    | est
