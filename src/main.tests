@@ -1,7 +1,7 @@
 // These tests run the real main on a simulated machine.
 import server/scenarios {
-  CommandResult, check_all_or_nothing, check_concurrent, read_file, read_file_bytes, run_command,
-  write_file,
+  CommandResult, check_all_or_nothing, check_concurrent, main_host, read_file, read_file_bytes,
+  run_command, write_file,
 }
 import ./calendar { Date }
 import ./odd_samples { Landmark, OddSample }
@@ -87,6 +87,24 @@ test "a build that fails changes no file" with scenarios {
 
 test "whatever fails, the output is the old file or the new one" with scenarios {
   with_tool(() => check_all_or_nothing("build - -o ny", input: small_list))
+}
+
+test "a run whose last sync fails leaves the old output, or none" with scenarios {
+  with_tool(() => {
+    before: Text? = each("old", none)
+    if before is some(text) { write_file("out", text) }
+    command = each("trim ny --from 2027", "build -")
+
+    // A run's last change is that sync, so a rehearsal shows how many come before it.
+    if before is some(text) { write_file("rehearsal", text) }
+    start = main_host().edit_disk(disk => disk.changes_tried)
+    expect run_command("{command} -o rehearsal", input: small_list) == CommandResult {}
+    main_host().edit_disk(disk => { disk.failing_changes = [disk.changes_tried - start - 1] })
+
+    expect run_command("{command} -o out", input: small_list)
+      == trouble("\"out\": the system reported an error")
+    expect read_file_bytes("out") == before.map(text => copy text.bytes)
+  })
 }
 
 table Concurrent | arguments: Str {
