@@ -3,6 +3,7 @@ import server/scenarios {
   CommandResult, check_all_or_nothing, check_concurrent, main_host, read_file, read_file_bytes,
   run_command, write_file,
 }
+import system { FakeDisk }
 import ./calendar { Date }
 import ./odd_samples { Landmark, OddSample }
 import ./samples { new_york_bytes }
@@ -104,6 +105,53 @@ test "a run whose last sync fails leaves the old output, or none" with scenarios
     expect run_command("{command} -o out", input: small_list)
       == trouble("\"out\": the system reported an error")
     expect read_file_bytes("out") == before.map(text => copy text.bytes)
+  })
+}
+
+table Saving | arguments: Str {
+  build_over | "build - -o old"
+  build_new  | "build - -o new"
+  trim_over  | "trim in/EST -o old"
+  trim_new   | "trim in/EST -o new"
+  tree       | "trim-tree in -o new"
+}
+
+type DiskFault = one_call | two_calls | every_call | every_sync
+
+fn DiskFault.start(self, edit disk: FakeDisk, passed: Int) {
+  match self {
+    :one_call => disk.failing_calls = [passed]
+    :two_calls => disk.failing_calls = [passed, 0]
+    :every_call => disk.failing_calls = [passed] + List.filled(999, 0)
+    :every_sync => disk.syncs_before_failure = passed
+  }
+}
+
+test "however the disk fails, a failed run leaves the files as they were, or says so"
+    with scenarios {
+  set_time_limit(120s)
+  (saving, fault) = (each(Saving.all), each(DiskFault.all))
+  most = if fault is :every_sync { 8 } else if saving is :tree { 120 } else { 50 }
+  passed = each(0..=most)
+  scenarios.run(main, autostart: false, () => {
+    write_file("old", "old")
+    write_file("in/EST", tzif.encode(listing.parse(small_list), :slim))
+    before = main_host().edit_disk(disk => copy disk.files)
+    main_host().edit_disk(disk => fault.start(edit disk, passed))
+    ran = run_command(saving.arguments, input: small_list)
+    if ran.exit_code == 0 { return }
+
+    expect ran.exit_code == 2 and passed < most
+    var after = main_host().edit_disk(disk => copy disk.files)
+    after.retain((path, _) => path[0].is_letter())  // Others are hidden, or have lost their names.
+    if after != before {
+      expect ran.stderr.contains("written") and fault is not :one_call
+    } else {
+      expect not ran.stderr.contains("was written")
+    }
+
+    has_hidden_tree = main_host().edit_disk(disk => disk.is_folder(".partial-tree-of-new"))
+    expect not has_hidden_tree or ran.stderr.contains("hidden folder")
   })
 }
 
