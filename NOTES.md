@@ -10,7 +10,7 @@ None.
 4. Transitions that are out of order make the file invalid.
 5. A comparison misses no instant where two files disagree, and reports none where they agree.
 6. A file that I write says what I listed, to this program, and to other readers of TZif except for the limits in README.md.
-7. A damaged file is refused with a reason, and a failed run leaves my files as they were.
+7. A damaged file is refused with a reason, and a failed run leaves my files as they were, or says that it couldn't.
 8. Within the kept span, wherever 32-bit times reach, a reader of the 32-bit section gets the same answers from a trimmed version 1 file as from the original.
 9. `compare --32-bit` misses no instant where RIGHT's 32-bit section disagrees with LEFT, and reports none where they agree.
 10. A warning never changes the file that's written or the exit code.
@@ -45,6 +45,8 @@ None.
 - In a list, an abbreviation's bytes other than letters, digits, + and - are written as %XX, and an empty one as `""`.
 - Dates are Gregorian in every year, and there's a year 0.
 - The output of `build` or `trim` replaces any file of that name, all or nothing, but is refused if it's the input, even one that comes by `< file`. If the name is a symbolic link, the file that it leads to is replaced.
+- If the disk fails to sync that output's name, the run removes it, or saves a copy of the old file in its place, with the same permissions and modification time. That copy isn't a hard link to the old file's other names. If another run has saved something different there since, that stays.
+- If the output can't be taken back, the message ends "the output was written, and couldn't be taken back". If the disk won't even show which, it says "the output may have been written". A killed run or a failing disk may also leave a hidden `.NAME.….saving~` file, which the next save removes.
 - `--only` and `--except` ignore slashes at the end of NAME, and otherwise match it as it's spelled, so `./Europe` and an empty NAME cover nothing.
 - An `--only` whose zones are all excepted still covers a zone. So does one that covers something excepted which can't be read.
 - A loop of links is a broken link. A chosen link that leads into a folder which may not be searched can't be read.

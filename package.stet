@@ -7,4 +7,5 @@ limits src/main.stet
   may edit $--out
   only src/main may use files except files.read
   only src/main, src/tree may use files.read
+  only src/main may use file_details.resolve_link
   only src/tree may use system.Path.any_links

@@ -1,5 +1,5 @@
 // The command line. Only this module changes files or touches streams.
-part tree_commands, tree_writer
+part file_writer, tree_commands, tree_writer
 
 import cli
 import error
@@ -135,8 +135,6 @@ fn save(contents: Contents, out: cli.File, layout: Layout, years: Span) {
   bytes = tzif.encode(contents, layout, years)
   write_output(out, bytes)
 }
-
-fn write_output(out: cli.File, bytes: [u8]) { io.save_or_print(out.path(), add => add(bytes)) }
 
 fn build(list: cli.FileOrDash, options: Build) -> u8 {
   claim before save(_, _, layout, _) { (layout is :fat) == options.fat }
