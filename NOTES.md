@@ -16,7 +16,7 @@ None.
 10. A warning never changes the file that's written or the exit code.
 11. A trimmed tree has exactly the chosen zones, and each name keeps every promise that `trim` makes about that name's original.
 12. `compare-tree` lists every chosen zone that's missing from one side or disagrees within the years, and no other.
-13. `trim-tree` never changes a file that was there before, and a failed run leaves nothing new.
+13. `trim-tree` never changes a file that was there before, and a failed run leaves nothing new, or says what the disk made it leave.
 14. With `--merge`, an image has the same names as without it, and never more files or more bytes.
 15. The same zones and options always give the same image, in whatever order the disk lists them.
 16. Within the kept years, each of the readers in README.md that's right about the original is right about the trimmed or merged file, in both directions, except for the limits given there.
@@ -53,7 +53,7 @@ None.
 - A folder on the way to an `--only` NAME has to be readable, unless NAME is excepted.
 - Names are printed on standard output as their own bytes, even a newline or bytes that aren't UTF-8.
 - `trim-tree` prints its report just before FOLDER appears, so only the exit code says that it did. A report that's lost to a closed pipe fails the run with 2.
-- If the disk fails to sync FOLDER's name, `trim-tree` takes FOLDER away again and exits with 2.
+- If the disk fails to sync FOLDER's name, `trim-tree` takes FOLDER away again and exits with 2. If it can't, its message ends as for `trim`. The message also says if the hidden folder may be there.
 - A killed `trim-tree` may leave a hidden `.partial-tree-of-…` folder beside FOLDER, which the next run that makes FOLDER removes.
 - With `--merge`, chosen zones are alike if `compare` finds no difference between their originals in the years. Each gets the smallest of the files that they'd have had without it, and of equally small ones, that of the name which sorts first by bytes.
 - Each name's promises come before merging. Where that file would break rule 11 for a zone, the zone gets the smallest of the image's files that doesn't, which may be its own. So a version 1 zone only takes a file with a full 32-bit section, though it may lend its own to any zone.

@@ -21,9 +21,52 @@ fn save_tree(trimmed: Image, out: cli.File, report_bytes: [u8]) {
     },
   ) catch error.Error(e) {
     // The last sync comes after the rename, so a failing disk can leave the folder in place.
-    if is_reported and e.code == "other" and is_saved(trimmed, out) { take_back(out) }
-    fail FileError { name: out.text(), problem: "{e.detail()}".trim_prefix("\"{out.text()}\": ") }
+    may_be_saved = is_reported and e.code == "other"
+    if may_be_saved and is_saved(trimmed, out) {
+      take_back(out) catch _ {}
+    }
+
+    problem = "{e.detail()}".trim_prefix("\"{out.text()}\": ")
+    failure = FileError { name: out.text(), problem }
+    left = what_is_left(out, may_be_saved)
+    if left.is_empty() { fail failure }
+    fail Unsettled { failure: "{failure}", left: left.join("; ") }
   }
+}
+
+fn what_is_left(out: cli.File, may_be_saved: Bool) -> List<Text> {
+  var left = List<Text>()
+  is_there = (may_be_saved and io.exists(out.path())) catch _ {
+    left.push(perhaps_written)
+    false
+  }
+
+  if is_there { left.push(still_written) }
+
+  may_be_hidden = is_hidden(out) catch e { e.reason is not :missing }
+  if may_be_hidden { left.push("a hidden folder may be left beside it") }
+  left
+}
+
+fn is_hidden(out: cli.File) -> Bool {
+  place = Place.of(out)
+  place.parent.exists(place.hidden)
+}
+
+// Where a tree goes. The hidden name is the one that its save uses, which the limits allow.
+type Place { parent: io.Folder, shown: Text, hidden: Text }
+
+fn Place.of(out: cli.File) -> Place {
+  name = out.path().name() else fail io.error(out.path(), :invalid)
+  handle = match FileInfo.open_parent(out.path(), :manage) {
+    :ok(opened) => opened
+    :failed(:missing | :not_folder) => fail io.error(out.path(), :missing)
+    else => fail io.error(out.path(), :other)
+  }
+
+  parent = file_details.folder_of(io.File.of(handle, out.text()))
+  shown = system.decode_file_name(name.bytes)
+  Place { parent, shown, hidden: ".partial-tree-of-{shown}" }
 }
 
 // The defaults are for untrusted archives, with limits and private files.
@@ -62,14 +105,9 @@ fn take_back(out: cli.File) {
   hide_and_remove(out) catch _ { io.remove_tree(out.path(), durable: false) }
 }
 
-// The rename stops a kill from leaving part of the tree. The hidden name is the one that the save
-// used, which the limits allow.
+// The rename stops a kill from leaving part of the tree.
 fn hide_and_remove(out: cli.File) {
-  name = out.path().name() else fail io.error(out.path(), :invalid)
-  :ok(handle) = FileInfo.open_parent(out.path(), :manage) else fail io.error(out.path(), :other)
-  parent = file_details.folder_of(io.File.of(handle, out.text()))
-  shown = system.decode_file_name(name.bytes)
-  hidden = ".partial-tree-of-{shown}"
-  parent.rename_new(shown, hidden, durable: false)
-  parent.remove_tree(hidden, durable: false)
+  place = Place.of(out)
+  place.parent.rename_new(place.shown, place.hidden, durable: false)
+  place.parent.remove_tree(place.hidden, durable: false)
 }
