@@ -11,6 +11,7 @@ type Readable = Int where earliest_portable_instant < it < -earliest_portable_in
 
 pub fn is_misjoined(zone: Zone) -> Bool {
   claim never panics
+  claim if result { zone.rule is not none and zone.transitions.size > 0 }
 
   rule = zone.rule else return false
   if not rule.has_daylight() { return false }

@@ -3,7 +3,6 @@ import ./compare { agree, first_disagreement }
 import ./joining { is_misjoined }
 import ./leap_seconds { LeapSeconds }
 import ./span { Span }
-import ./time_type { TimeType }
 import ./times { Instant, Offset }
 import ./tzif { Contents, Layout, max_narrow_time, min_narrow_time }
 import ./zone { Transition, Zone, earliest_portable_instant }
@@ -53,8 +52,7 @@ pub fn trim(original: Contents, years: Span, layout: Layout = :slim) -> Contents
   claim has_only_needed_transitions(result.zone, original, kept_span(original, years))
 
   span = kept_span(original, years)
-  var zone = cut(original.zone, span, earliest_handover(original))
-  if is_misjoined(zone) { zone = rejoined(zone, span, original.leaps) }
+  var zone = shortened(original, span)
   if span.first > Int.min_value() or original.zone.count_through(span.first) > 0 {
     zone = zone.anchored(span.first)
   } else if zone.transitions.size > 0 {
@@ -62,13 +60,59 @@ pub fn trim(original: Contents, years: Span, layout: Layout = :slim) -> Contents
     zone = zone.anchored(earliest_portable_instant)
   }
 
-  if layout is :fat and lead_in(zone, span) is some(standard) { zone.initial = standard }
+  prove agree(original.zone, zone, span.first, span.last)
+  prove every instant: Instant { original.zone.mentions(zone.type_at(instant).offset) }
+  if layout is :fat { zone = led_in(zone, span) }
+  prove agree(original.zone, zone, span.first, span.last)
+  prove every instant: Instant { original.zone.mentions(zone.type_at(instant).offset) }
   Contents { zone, leaps: original.leaps }
+}
+
+// Returns the fewest transitions from which other readers can get the span right.
+fn shortened(original: Contents, span: Span) -> Zone {
+  claim never panics
+  claim agree(original.zone, result, span.first, span.last)
+  claim every instant: Instant { original.zone.mentions(result.type_at(instant).offset) }
+  claim original.zone.mentions(result.initial.offset)
+  claim result.rule is none or result.rule == original.zone.rule
+  claim result.transitions.size > 0
+    or not result.is_often_misread()
+    or span.first > Int.min_value()
+    or original.zone.count_through(span.first) > 0
+    or original.zone.transitions.size == 0
+  claim every kept in result.transitions {
+    (kept.at == span.last + 1 and result.rule is none and original.zone.mentions(kept.to.offset))
+      or mends_join(kept, original, span)
+      or is_needed(kept, original, span)
+  }
+
+  shortest = cut(original.zone, span, earliest_handover(original))
+  prove every kept in shortest.transitions {
+    (kept.at == span.last + 1 and shortest.rule is none) or is_needed(kept, original, span)
+  }
+
+  if is_misjoined(shortest) { rejoined(shortest, span, original.leaps) } else { shortest }
 }
 
 // Lists the rule's next change too, since any reader can join a rule at one of its own changes. If
 // the rule then has no more to say in the span, an end marker takes its place.
-fn rejoined(take zone: Zone, span: Span, leaps: LeapSeconds) -> Zone {
+fn rejoined(zone: Zone, span: Span, leaps: LeapSeconds) -> Zone {
+  proved require zone.rule is not none and zone.transitions.size > 0
+  proved require span.has(zone.settles_at())
+  claim never panics
+  claim every instant: Instant {
+    result.type_at(instant) == zone.type_at(instant)
+      or (instant > span.last and result.type_at(instant) == zone.type_at(span.last))
+  }
+
+  claim result.initial == zone.initial and result.transitions.size > 0
+  claim result.rule is none or result.rule == zone.rule
+  claim every kept in result.transitions {
+    zone.transitions.has(kept)
+      or is_next_change(kept, zone, span)
+      or (kept.at == span.last + 1 and kept.to == zone.type_at(span.last) and result.rule is none)
+  }
+
   var transitions = copy zone.transitions, last = zone.settles_at()
   if next_change(zone, last, span) is some(at) {
     if leaps.removes(at) { return zone }
@@ -85,45 +129,62 @@ fn rejoined(take zone: Zone, span: Span, leaps: LeapSeconds) -> Zone {
 }
 
 fn next_change(zone: Zone, after: Instant, span: Span) -> Instant? {
+  proved require after <= span.last
+  claim if result is some(at) {
+    after < at <= span.last and zone.type_at(at) != zone.type_at(after)
+  }
+
+  claim every instant in after..=span.last {
+    zone.type_at(instant) == zone.type_at(after) or (result is some(at) and at <= instant)
+  }
+
   steady = Zone { initial: zone.type_at(after), transitions: [], rule: none }
   first_disagreement(zone, steady, Span { first: after, last: span.last })
 }
 
 // dateutil only learns how much daylight-saving time saves by seeing it start, and otherwise puts
-// the clocks back late. If the span needs it to, this returns a standard time to put before it.
-fn lead_in(zone: Zone, span: Span) -> TimeType? {
-  claim if result is some(standard) {
-    zone.count_through(span.first) > 0
-      and any instant: Instant { standard == zone.type_at(instant) }
+// the clocks back late. If that would happen in the span, this puts standard time before the span.
+fn led_in(take zone: Zone, span: Span) -> Zone {
+  claim never panics
+  claim result.transitions == old zone.transitions and result.rule == old zone.rule
+  claim result == old zone or result.count_through(span.first) > 0
+  claim every instant: Instant {
+    result.type_at(instant) == (old zone).type_at(instant)
+      or (instant < span.first and result.type_at(instant) == result.initial)
   }
 
-  if span.first <= min_narrow_time or zone.count_through(span.first) == 0 { return none }
+  claim result.initial == old zone.initial
+    or any instant: Instant { result.initial == (old zone).type_at(instant) }
+
+  if span.first <= min_narrow_time or zone.count_through(span.first) == 0 { return zone }
   var at = span.first
   while zone.type_at(at).is_dst {
     through = zone.steady_through(at)
-    if through >= min(span.last, max_narrow_time) { return none }
+    if through >= min(span.last, max_narrow_time) { return zone }
     at = through + 1
   }
 
   standard = zone.type_at(at)
-  if standard.offset < zone.type_at(span.first).offset { standard } else { none }
+  if standard.offset < zone.type_at(span.first).offset { zone.initial = standard }
+  zone
 }
 
-// Apart from a marker at either edge, and one that mends the join, each transition is one of the
-// original's in the span, and the rule couldn't have taken over before it.
 spec fn has_only_needed_transitions(trimmed: Zone, original: Contents, span: Span) -> Bool {
   every kept in trimmed.transitions {
     is_marker = kept.at == span.first
       or (kept.at == earliest_portable_instant and span.first == Int.min_value())
       or (kept.at == span.last + 1 and trimmed.rule is none)
-    is_replaceable = any from in span.first..kept.at {
-      readers_trust_rule(original, from) and rule_can_take_over(original.zone, span, from)
-    }
-
-    is_marker
-      or mends_join(kept, original, span)
-      or (span.has(kept.at) and original.zone.transitions.has(kept) and not is_replaceable)
+    is_marker or mends_join(kept, original, span) or is_needed(kept, original, span)
   }
+}
+
+// Whether it's one of the original's in the span, and the rule couldn't have taken over before it.
+spec fn is_needed(kept: Transition, original: Contents, span: Span) -> Bool {
+  is_replaceable = any from in span.first..kept.at {
+    readers_trust_rule(original, from) and rule_can_take_over(original.zone, span, from)
+  }
+
+  span.has(kept.at) and original.zone.transitions.has(kept) and not is_replaceable
 }
 
 // Whether it's the first change in the span after a join that other readers would misread.
