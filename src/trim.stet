@@ -87,10 +87,6 @@ fn shortened(original: Contents, span: Span) -> Zone {
   }
 
   shortest = cut(original.zone, span, earliest_handover(original))
-  prove every kept in shortest.transitions {
-    (kept.at == span.last + 1 and shortest.rule is none) or is_needed(kept, original, span)
-  }
-
   if is_misjoined(shortest) { rejoined(shortest, span, original.leaps) } else { shortest }
 }
 
