@@ -2,7 +2,6 @@
 import ./joining { is_misjoined }
 import ./kept_years { is_kept }
 import ./span { Span }
-import ./time_type { TimeType }
 import ./times { Instant }
 import ./tzif { Contents }
 import ./zone { Zone }
@@ -41,14 +40,9 @@ pub table Obstacle | text: Str {
 pub fn obstacles(zone: Zone) -> List<Obstacle> {
   var found = List<Obstacle>()
   if zone.rule?.has_usual_digits() == false { found.push(:odd_digits) }
-  if not is_utf8(zone.initial) or not zone.transitions.all(transition => is_utf8(transition.to)) {
-    found.push(:not_utf8)
-  }
-
+  if zone.abbreviations().any(name => name.value.utf8() is none) { found.push(:not_utf8) }
   found
 }
-
-fn is_utf8(time_type: TimeType) -> Bool { time_type.abbreviation.value.utf8() is not none }
 
 pub fn warning(contents: Contents) -> Text? {
   claim (result is none) == (reasons(contents).is_empty() and obstacles(contents.zone).is_empty())

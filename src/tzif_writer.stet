@@ -169,8 +169,7 @@ fn needs_last_record(transitions: [Transition]) -> Bool {
 const max_types = 256
 
 fn names_of(zone: Zone) -> List<u8> {
-  var names = Set.of([zone.initial.abbreviation])
-  for transition in zone.transitions { names.add(transition.to.abbreviation) }
+  names = zone.abbreviations()
   if names.size > max_types { fail TooLarge.types }
   name_table.lay_out(names.map(name => copy name.value)) else fail TooLarge.abbreviations
 }

@@ -114,6 +114,13 @@ pub fn Zone.offsets(self) -> List<Offset> {
   offsets
 }
 
+// Returns those of the initial type and the transitions, which may share a long one many times.
+pub fn Zone.abbreviations(self) -> Set<Frozen<List<u8>>> {
+  var names = Set.of([@initial.abbreviation])
+  for transition in @transitions { names.add(transition.to.abbreviation) }
+  names
+}
+
 // RFC 9636 advises against any earlier transition.
 pub const earliest_portable_instant = -(1 << 59)
 
