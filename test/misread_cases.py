@@ -70,6 +70,12 @@ def check_join_as_clocks_go_back():
         expect_instant(PythonReader(python_zone), path, "2027-10-31T03:30", "2027-10-31T01:30")
 
 
+def check_no_growth():
+    for options, size in [([], 142), (["--fat"], 271)]:
+        path = trimmed(ZONES / "Europe/Paris", "--from", 2027, "--to", 2040, *options)
+        assert Path(path).stat().st_size == size, options
+
+
 ZONES = next((Path(top) for top in zoneinfo.TZPATH if Path(top, "UTC").exists()), None)
 DATEUTIL, GO = dateutil_reader(), go_reader()
 if not (ZONES and DATEUTIL and GO):
@@ -80,3 +86,4 @@ check_last_summer()
 check_first_autumn()
 check_join_in_mid_season()
 check_join_as_clocks_go_back()
+check_no_growth()
