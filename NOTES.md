@@ -1,7 +1,7 @@
 # Notes
 
 ## Open questions
-None.
+- Should `trim` also guard against Go's memory of the present season (README.md, "Rules")? It only goes wrong while Go runs in the season in which a zone joined its rule. Guarding would add a transition to files that are read rightly on every later day, such as Ciudad Juárez's, so for now it's a limit.
 
 ## Rules that must always hold
 1. Within the kept span, a trimmed file gives exactly the same offset and abbreviation as the original.
@@ -30,7 +30,7 @@ None.
 - `trim` keeps a span's years both in UTC and on local clocks. It widens the span at both ends, by the zone's largest offset east of UTC plus its largest offset west. `compare` counts years in UTC.
 - A trimmed file doesn't mark the time outside its span as unknown, and nothing is promised there.
 - A span that ends before the last transition keeps the rule only if that saves a transition. Otherwise its transitions, if it has any, end with one that changes nothing and marks the end of the span.
-- If other readers would misread the place where a trimmed file joins its rule, `trim` lists the rule's next change too, even if the original doesn't. If the rule has no other change in the span, an end marker replaces the rule. A local time that's skipped has no right answer, so it doesn't count as misread.
+- If other readers would misread the place where a trimmed file joins its rule, `trim` lists the rule's next change too, even if the original doesn't. If the rule has no other change in the span, an end marker replaces the rule. A local time that's skipped has no right answer, so it doesn't count as misread. `trim` fails if that change would be a 257th type, and adds none on a second that a leap second removes.
 - Files are written in the lowest version that can hold them, but at least version 2, or 3 if a rule's time is past 24:00. They're written without the standard/wall and UT/local indicators.
 - If a 32-bit section has standard time but ends in daylight-saving time, it gets a marker at its last second, for dateutil. `trim` leaves that out if the section's last transition comes after the years.
 - If a span begins in daylight-saving time that ends by putting the clocks back, within the span and within 32-bit time, a fat file has that standard time before the span, for dateutil.
