@@ -106,7 +106,7 @@ Files are tested with glibc (2.36), Python's `zoneinfo` (3.11), Go (1.26) and Py
 
 ### Rules
 
-Readers misread a daylight-saving rule in four cases:
+The three that read a closing rule misread its daylight-saving time in four cases:
 
 - Before 1970 (glibc and Go).
 - In a file with leap seconds (all).
@@ -155,12 +155,12 @@ These are proved for every zone and every 64-bit instant. They're about files as
 - With `--fat`, or if it was trimmed from a version 1 file, a file's 32-bit section gives the same offset, abbreviation and daylight-saving flag wherever its times reach. That this section has the leap seconds too, and what it needs for dateutil, is only tested.
 - A built file gives the answers of the list as it was parsed. For a list with a rule and no transitions, that only holds from 2^59 seconds before 1970 on, and its `initial` line applies before then.
 - A zone is accepted just when its transitions are strictly in order and its rule agrees with the last one. No file makes the reader panic or loop forever, though a huge one could use up memory.
-- A run saves at most one file or tree, and doesn't fail once that save has succeeded.
+- A run saves at most one file or tree, and doesn't fail once that save has succeeded. Undoing a save that fails is only tested.
 - Only `build` warns, and only after its file is saved. It decides to just when the rule has daylight-saving time and one of the three reasons under "Rules" holds, or when it finds a bad join or something that Python can't load. Finding those last two is only tested.
 
 **Trimming**
 - A trimmed file gives the original's offset, abbreviation and daylight-saving flag throughout the years from `--from` to `--to`, whether they're counted in UTC or on the zone's clocks. The trimming itself never panics.
-- It keeps no transition from outside those years, give or take two of the zone's offsets and a second. If the rule predicts the rest of that time from some transition on, it keeps no later one, except in the four cases under "Rules". After a bad join, it may also keep or add the next change.
+- It keeps no transition from outside those years, give or take two of the zone's offsets and a second. If the rule predicts the rest of that time from some transition on, it keeps no later one, except in the four cases under "Rules". After what it takes to be a bad join, it may also keep or add the next change.
 - The only other transitions that it adds are markers: one at either edge of that time, or without `--from`, one 2^59 seconds before 1970. A marker at an edge comes before all of the years or after them, on the zone's clocks as well as in UTC. That doesn't allow for readers that ignore leap seconds.
 
 **Answers**
