@@ -391,3 +391,55 @@ test "build warns of a file that Python can't load, and writes just what's liste
     }
   })
 }
+
+test "a zone that moves east is built, trimmed, converted and compared" with scenarios {
+  with_tool(() => {
+    lines = [
+      "# This zone moves east.",
+      "initial +01:00 CET",
+      "",
+      "2027-10-31T02:00+01:00 +02:00 EET # by the old clocks",
+      "rule EET-2EEST,M3.5.0/3,M10.5.0/4",
+    ]
+
+    write_file("list", "{lines.join("\r\n")}\r\n")
+    expect run_command("build list -o join")
+      == warned("it doesn't join smoothly onto the last transition")
+    expect run_command("trim join --from 2027 -o small") == CommandResult {}
+    expect run_command("inspect small").stdout.lines() == [
+      "# TZif version 2",
+      "# 32-bit section: 51 bytes, 0 transitions, 1 type, 0 leap records",
+      "# 64-bit section: 93 bytes, 2 transitions, 3 types, 0 leap records",
+      "initial +01:00 CET",
+      "2027-10-31T01:00:00Z +02:00 EET",
+      "2028-03-26T01:00:00Z +03:00 EEST dst",
+      "rule EET-2EEST,M3.5.0/3,M10.5.0/4",
+    ]
+
+    expect run_command("to-utc small 2028-10-29T03:30") == CommandResult {
+      stdout: "2028-10-29T00:30:00Z +03:00 EEST dst\n2028-10-29T01:30:00Z +02:00 EET\n",
+    }
+
+    expect run_command("to-utc small 2027-10-31T02:30")
+      == CommandResult { exit_code: 1, stderr: "tztrim: the clocks skip 2027-10-31T02:30\n" }
+    expect run_command("to-local small 2029-03-25T02:00+01:00")
+      == CommandResult { stdout: "2029-03-25T04:00:00+03:00 EEST dst\n" }
+
+    compared = run_command("compare --32-bit join small --from 2028 --limit 1")
+    expect compared.exit_code == 1
+    expect compared.stdout.lines() == [
+      `2028-01-01T00:00:00Z to 2028-03-26T00:59:59Z: +02:00 EET | +00:00 ""`,
+      "and more from 2028-03-26T01:00:00Z on: use --from or --limit to see them",
+    ]
+  })
+}
+
+test "one instant that's spelled in two ways is out of order" with scenarios {
+  with_tool(() => {
+    list =
+      "initial +01:00 CET\n2027-03-28T01:00Z +02:00 CEST dst\n2027-03-28T03:00+02:00 +01:00 CET\n"
+    expect run_command("build - -o tied", input: list) == trouble(
+      "\"-\": transitions are out of order: 2027-03-28T01:00:00Z follows 2027-03-28T01:00:00Z"
+    )
+  })
+}
