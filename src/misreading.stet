@@ -18,7 +18,7 @@ pub fn reasons(contents: Contents) -> List<Reason> {
   claim result.has(:before_1970)
     == (has_daylight and every transition in contents.zone.transitions { transition.at < 0 })
   claim result.has(:leap_seconds) == (has_daylight and contents.leaps.records.size > 0)
-  claim result.has(:odd_dates) == (has_daylight and contents.zone.rule?.is_portable == false)
+  claim result.has(:odd_dates) == (has_daylight and contents.zone.rule?.has_usual_dates == false)
   claim result.has(:bad_join) == is_misjoined(contents.zone)
 
   rule = contents.zone.rule else return []
@@ -26,7 +26,7 @@ pub fn reasons(contents: Contents) -> List<Reason> {
   var found = List<Reason>()
   if contents.zone.settles_at() < 0 { found.push(:before_1970) }
   if contents.leaps.records.size > 0 { found.push(:leap_seconds) }
-  if not rule.is_portable { found.push(:odd_dates) }
+  if not rule.has_usual_dates { found.push(:odd_dates) }
   if is_misjoined(contents.zone) { found.push(:bad_join) }
   found
 }
@@ -71,7 +71,7 @@ spec fn is_doubtful(contents: Contents, instant: Instant) -> Bool {
     and (every transition in contents.zone.transitions { transition.at <= instant })
     and (instant < 0
       or contents.leaps.records.size > 0
-      or not rule.is_portable
+      or not rule.has_usual_dates
       or contents.zone.transitions.size == 0)
 }
 
@@ -84,7 +84,7 @@ fn doubtful_span(contents: Contents) -> Span? {
   rule = try zone.rule
   if not rule.has_daylight() { return none }
   first = zone.settles_at()
-  if contents.leaps.records.size > 0 or not rule.is_portable or zone.transitions.is_empty() {
+  if contents.leaps.records.size > 0 or not rule.has_usual_dates or zone.transitions.is_empty() {
     return Span { first, last: Int.max_value() }
   }
 
@@ -112,7 +112,7 @@ pub fn is_read_as_well(lent: Contents, own: Contents, years: Span) -> Bool {
     if not already.has(kept.first) or not already.has(kept.last) { return false }
 
     // Where only glibc went wrong, unusual dates could mislead Python too.
-    if not rule.is_portable and own.zone.rule?.is_portable == true { return false }
+    if not rule.has_usual_dates and own.zone.rule?.has_usual_dates == true { return false }
   }
 
   true

@@ -9,8 +9,9 @@ pub type Rule {
   pub readonly text: Text,
   // Whether it has a time of day that only version 3 of TZif allows.
   pub readonly is_extended: Bool = false,
-  // Whether common readers of TZif get it right, from 1970 on.
-  pub readonly is_portable: Bool = true,
+  // Whether common readers put its changes on the right dates. They can still misread it, or fail
+  // to load it, for the other reasons in misreading.stet.
+  pub readonly has_usual_dates: Bool = true,
   standard: TimeType,
   daylight: Daylight? = none,
 }
@@ -121,7 +122,7 @@ fn read_rule(text: Str) -> Rule {
   Rule {
     text,
     is_extended: has_signed_time or max(start.time, end.time) > seconds_per_day,
-    is_portable: seasons.are_portable(start, end),
+    has_usual_dates: seasons.are_usual(start, end),
     standard,
     daylight: Daylight { time_type, seasons: Seasons(start, end) },
   }

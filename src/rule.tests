@@ -68,12 +68,12 @@ expect not Rule.parse("AAA0BBB,J79/24,J263/0").is_extended
 expect Rule.parse("AAA0BBB,J79/25,J263").is_extended
 expect Rule.parse("AAA0BBB,J79,J263/-1").is_extended
 
-test "a rule is portable unless glibc or Python would misread it" {
+test "a rule's dates are usual unless glibc or Python would misread them" {
   for text in [
     "EST5", "EST5EDT,M3.2.0,M11.1.0", "IST-1GMT0,M10.5.0,M3.5.0/1", "EST5EDT,J1/0,J365/20",
     "EET-2EEST,M3.4.4/50,M10.4.4/50", "<+0330>-3:30<+0430>,J79/24,J263/24", "AAA0BBB,J58,J60",
   ] {
-    expect Rule.parse(text).is_portable
+    expect Rule.parse(text).has_usual_dates
   }
 
   for text in [
@@ -81,7 +81,7 @@ test "a rule is portable unless glibc or Python would misread it" {
     "CET-1CEST,J1/0,J180", "EST5EDT,M3.2.0,J70", "EST5EDT,J100/2,J100/3", "EST5EDT,100,J200",
     "EST5EDT,J200,J59", "AAA0BBB,J100,M12.5.0/26",
   ] {
-    expect not Rule.parse(text).is_portable
+    expect not Rule.parse(text).has_usual_dates
   }
 }
 

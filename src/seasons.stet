@@ -62,7 +62,7 @@ fn Change.instant_in(self, year: TableYear) -> Instant {
 
 // Whether common readers agree on when these changes happen. glibc and Python look at one year at a
 // time, so each change has to stay in its year, on any clock, and the same one has to come first.
-pub fn are_portable(start: Change, end: Change) -> Bool {
+pub fn are_usual(start: Change, end: Change) -> Bool {
   // Python is a day out for these.
   if [start, end].any(change => change.day is :zero_based(_) | :julian(59)) { return false }
 

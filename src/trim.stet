@@ -42,7 +42,7 @@ pub fn trim(original: Contents, years: Span, layout: Layout = :slim) -> Contents
   }
 
   // Other readers get a transition to start from, unless there's nowhere to put one.
-  claim if result.zone.is_often_misread() {
+  claim if result.zone.needs_first_transition() {
     result.zone.count_through(max(years.first, earliest_portable_instant)) > 0
       or (years.first < earliest_portable_instant and original.zone.transitions.size == 0)
   }
@@ -76,7 +76,7 @@ fn shortened(original: Contents, span: Span) -> Zone {
   claim original.zone.mentions(result.initial.offset)
   claim result.rule is none or result.rule == original.zone.rule
   claim result.transitions.size > 0
-    or not result.is_often_misread()
+    or not result.needs_first_transition()
     or span.first > Int.min_value()
     or original.zone.count_through(span.first) > 0
     or original.zone.transitions.size == 0
@@ -208,7 +208,7 @@ spec fn rule_can_take_over(zone: Zone, span: Span, from: Instant) -> Bool {
 spec fn readers_trust_rule(contents: Contents, from: Instant) -> Bool {
   contents.zone.rule is some(rule)
     and (not rule.has_daylight()
-      or (from >= 0 and rule.is_portable and contents.leaps.records.size == 0))
+      or (from >= 0 and rule.has_usual_dates and contents.leaps.records.size == 0))
 }
 
 // Returns the years, with the zone's margin to spare at each end, and at most a leap second more.
@@ -226,7 +226,7 @@ fn kept_span(original: Contents, years: Span) -> Span {
 fn earliest_handover(contents: Contents) -> Instant {
   rule = contents.zone.rule else return Int.min_value()
   if not rule.has_daylight() { return Int.min_value() }
-  if rule.is_portable and contents.leaps.records.is_empty() { 0 } else { Int.max_value() }
+  if rule.has_usual_dates and contents.leaps.records.is_empty() { 0 } else { Int.max_value() }
 }
 
 // Widens the span to take in each instant at which the zone's clocks could show a time inside it,

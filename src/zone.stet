@@ -126,7 +126,7 @@ pub const earliest_portable_instant = -(1 << 59)
 
 // Some readers depart from the standard: glibc and Python skip an initial type that's
 // daylight-saving time, and glibc ignores the rule of a file that has no transitions.
-pub fn Zone.is_often_misread(self) -> Bool {
+pub fn Zone.needs_first_transition(self) -> Bool {
   if @transitions.is_empty() {
     @rule is some(rule) and (rule.has_daylight() or rule.type_at(0) != @initial)
   } else {
@@ -134,7 +134,7 @@ pub fn Zone.is_often_misread(self) -> Bool {
   }
 }
 
-// Begins a zone that's often misread with a transition to the type that it has anyway, so that all
+// If the zone needs a first transition, this adds one to the type that it has anyway, so that all
 // readers agree from that instant on. Before it, the initial type applies.
 pub fn Zone.anchored(take self, at: Instant) -> Zone {
   claim every instant in at..=Int.max_value() {
@@ -150,7 +150,7 @@ pub fn Zone.anchored(take self, at: Instant) -> Zone {
   claim result.transitions == old @transitions
     or result.transitions == [Transition { at, to: (old self).type_at(at) }] + old @transitions
 
-  if not @is_often_misread() or @count_through(at) > 0 { return self }
+  if not @needs_first_transition() or @count_through(at) > 0 { return self }
   anchor = Transition { at, to: @type_at(at) }
 
   // allow(slow-guard): it runs once, on a list that has just been copied anyway.
