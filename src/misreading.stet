@@ -1,32 +1,62 @@
-// Why other readers may get a file's rule wrong, or fail to load it. README.md has the details.
+// Why other readers may get a file's rule wrong, or fail to load it. `build` warns by this module,
+// and trimming and merging keep to it. joining.stet finds the bad joins, and README.md says which
+// reader has which trouble.
 import ./joining { is_misjoined }
 import ./kept_years { is_kept }
-import ./span { Span }
+import ./span { Span, all_time }
 import ./times { Instant }
 import ./tzif { Contents }
 import ./zone { Zone }
 
-pub table Reason | text: Str {
-  before_1970    | "it applies before 1970"
-  leap_seconds   | "the file has leap seconds"
-  odd_dates      | "its dates are unusual"
-  bad_join       | "it doesn't join smoothly onto the last transition"
+// ## When a rule can be trusted
+
+// What makes other readers misread a rule's daylight-saving time, and the last instant that it
+// does.
+pub table Flaw | last_misread: Instant | text: Str {
+  before_1970  | -1                    | "it applies before 1970"
+  leap_seconds | Int.max_value()       | "the file has leap seconds"
+  odd_dates    | Int.max_value()       | "its dates are unusual"
+}
+
+// Whether the file's rule would be misread in this way, if it applied at all times.
+fn has_flaw(contents: Contents, flaw: Flaw) -> Bool {
+  rule = contents.zone.rule else return false
+  rule.has_daylight() and match flaw {
+    :before_1970 => true
+    :leap_seconds => contents.leaps.records.size > 0
+    :odd_dates => not rule.has_usual_dates
+  }
+}
+
+// Returns the instant after which other readers get the file's rule right, or none if they always
+// do.
+pub fn last_misread(contents: Contents) -> Instant? {
+  Flaw.all.filter(flaw => has_flaw(contents, flaw)).map(flaw => flaw.last_misread).max()
+}
+
+// ## What `build` warns of
+
+pub type Reason = flaw(Flaw) | bad_join
+
+fn Reason.text(self) -> Str {
+  match self {
+    :flaw(flaw) => flaw.text
+    :bad_join => "it doesn't join smoothly onto the last transition"
+  }
 }
 
 pub fn reasons(contents: Contents) -> List<Reason> {
   spec has_daylight = contents.zone.rule?.has_daylight() == true
-  claim result.has(:before_1970)
+  claim result.has(:flaw(:before_1970))
     == (has_daylight and every transition in contents.zone.transitions { transition.at < 0 })
-  claim result.has(:leap_seconds) == (has_daylight and contents.leaps.records.size > 0)
-  claim result.has(:odd_dates) == (has_daylight and contents.zone.rule?.has_usual_dates == false)
+  claim result.has(:flaw(:leap_seconds)) == (has_daylight and contents.leaps.records.size > 0)
+  claim result.has(:flaw(:odd_dates))
+    == (has_daylight and contents.zone.rule?.has_usual_dates == false)
   claim result.has(:bad_join) == is_misjoined(contents.zone)
 
-  rule = contents.zone.rule else return []
-  if not rule.has_daylight() { return [] }
-  var found = List<Reason>()
-  if contents.zone.settles_at() < 0 { found.push(:before_1970) }
-  if contents.leaps.records.size > 0 { found.push(:leap_seconds) }
-  if not rule.has_usual_dates { found.push(:odd_dates) }
+  ruled_from = contents.zone.settles_at()
+  flaws = Flaw.all.filter(flaw => has_flaw(contents, flaw) and ruled_from <= flaw.last_misread)
+  var found = flaws.map(flaw => Reason.flaw(flaw))
   if is_misjoined(contents.zone) { found.push(:bad_join) }
   found
 }
@@ -53,7 +83,7 @@ pub fn warning(contents: Contents) -> Text? {
     parts.push("other readers may fail to load the file, since {unloadable.join(" and ")}")
   }
 
-  misread = reasons(contents).map(reason => reason.text)
+  misread = reasons(contents).map(reason => reason.text())
   if not misread.is_empty() {
     because = misread.join(" and ")
     parts.push(
@@ -63,6 +93,8 @@ pub fn warning(contents: Contents) -> Text? {
 
   if parts.is_empty() { none } else { parts.join("; ") }
 }
+
+// ## Which files `--merge` may lend
 
 // Whether the file leaves this instant to a rule that other readers may get wrong there.
 spec fn is_doubtful(contents: Contents, instant: Instant) -> Bool {
@@ -80,15 +112,20 @@ fn doubtful_span(contents: Contents) -> Span? {
     (result is some(span) and span.has(instant)) == is_doubtful(contents, instant)
   }
 
-  zone = contents.zone
-  rule = try zone.rule
-  if not rule.has_daylight() { return none }
-  first = zone.settles_at()
-  if contents.leaps.records.size > 0 or not rule.has_usual_dates or zone.transitions.is_empty() {
-    return Span { first, last: Int.max_value() }
-  }
+  last = try last_misread(contents)
 
-  if first < 0 { Span { first, last: -1 } } else { none }
+  // With no transitions, glibc ignores the rule at all times.
+  if contents.zone.transitions.is_empty() { return all_time }
+  first = contents.zone.settles_at()
+  if first <= last { Span { first, last } } else { none }
+}
+
+// Returns the doubtful part of the years, once as UTC counts them and once for each of the rule's
+// clocks.
+fn doubtful_parts(contents: Contents, years: Span) -> List<Span> {
+  rule = contents.zone.rule else return []
+  doubtful = doubtful_span(contents) else return []
+  (rule.offsets() + [0]).filter_map(offset => doubtful.showing(years, offset))
 }
 
 pub spec fn adds_no_doubt(lent: Contents, own: Contents, years: Span) -> Bool {
@@ -104,16 +141,14 @@ pub spec fn adds_no_doubt(lent: Contents, own: Contents, years: Span) -> Bool {
 pub fn is_read_as_well(lent: Contents, own: Contents, years: Span) -> Bool {
   claim if result { adds_no_doubt(lent, own, years) }
 
-  rule = lent.zone.rule else return true
-  doubtful = doubtful_span(lent) else return true
-  for offset in rule.offsets() + [0] {
-    kept = doubtful.showing(years, offset) else continue
-    already = doubtful_span(own) else return false
-    if not already.has(kept.first) or not already.has(kept.last) { return false }
+  parts = doubtful_parts(lent, years)
+  if parts.is_empty() { return true }
+  already = doubtful_span(own) else return false
+  parts.all(part => already.has(part.first) and already.has(part.last))
+    and not adds_odd_dates(lent, own)
+}
 
-    // Where only glibc went wrong, unusual dates could mislead Python too.
-    if not rule.has_usual_dates and own.zone.rule?.has_usual_dates == true { return false }
-  }
-
-  true
+// Python reads usual dates rightly before 1970, so odd ones are worse even where both are doubtful.
+fn adds_odd_dates(lent: Contents, own: Contents) -> Bool {
+  has_flaw(lent, :odd_dates) and not has_flaw(own, :odd_dates)
 }

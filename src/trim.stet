@@ -2,6 +2,7 @@
 import ./compare { agree, first_disagreement }
 import ./joining { is_misjoined }
 import ./leap_seconds { LeapSeconds }
+import ./misreading
 import ./span { Span }
 import ./times { Instant, Offset }
 import ./tzif { Contents, Layout, max_narrow_time, min_narrow_time }
@@ -221,12 +222,9 @@ fn kept_span(original: Contents, years: Span) -> Span {
   with_storable_ends(with_local_times(years, original.zone), original.leaps)
 }
 
-// Returns the instant from which the rule may stand in for transitions. Other readers can get a
-// rule's daylight-saving time wrong, in the cases that README.md lists.
+// Returns the instant from which the rule may stand in for transitions.
 fn earliest_handover(contents: Contents) -> Instant {
-  rule = contents.zone.rule else return Int.min_value()
-  if not rule.has_daylight() { return Int.min_value() }
-  if rule.has_usual_dates and contents.leaps.records.is_empty() { 0 } else { Int.max_value() }
+  misreading.last_misread(contents)?.saturating_add(1) else Int.min_value()
 }
 
 // Widens the span to take in each instant at which the zone's clocks could show a time inside it,
