@@ -2,16 +2,16 @@
 import ./kept_years
 import ./misreading
 import ./span { Span }
-import ./tzif { Contents }
+import ./tzif { Contents, Layout }
 
 // What `merge` checks before one trimmed file takes the place of another.
 pub spec fn stands_in(lent: [u8], own: [u8], years: Span) -> Bool {
   opaque
-  every theirs: Contents, is_fat: Bool, mine: Contents, needs_fat: Bool {
-    if tzif.encodes(lent, theirs, is_fat) and tzif.encodes(own, mine, needs_fat) {
+  every theirs: Contents, layout: Layout, mine: Contents, needed: Layout {
+    if tzif.encodes(lent, theirs, layout) and tzif.encodes(own, mine, needed) {
       says_the_same(theirs, mine, years)
         and misreading.adds_no_doubt(theirs, mine, years)
-        and (is_fat or not needs_fat)
+        and (layout is :fat or needed is :slim)
     }
   }
 }
@@ -26,13 +26,13 @@ pub spec fn answers_for(
   bytes: [u8],
   original: Contents,
   trimmed: Contents,
-  needs_fat: Bool,
+  needed: Layout,
   years: Span,
 ) -> Bool {
   opaque
-  any lent: Contents, is_fat: Bool {
-    tzif.encodes(bytes, lent, is_fat)
-      and (is_fat or not needs_fat)
+  any lent: Contents, layout: Layout {
+    tzif.encodes(bytes, lent, layout)
+      and (layout is :fat or needed is :slim)
       and says_the_same(lent, original, years)
       and misreading.adds_no_doubt(lent, trimmed, years)
   }
@@ -41,16 +41,16 @@ pub spec fn answers_for(
 pub spec fn is_encoded(bytes: [u8]) -> Bool {
   opaque
   any contents: Contents {
-    tzif.encodes(bytes, contents, true) or tzif.encodes(bytes, contents, false)
+    tzif.encodes(bytes, contents, :fat) or tzif.encodes(bytes, contents, :slim)
   }
 }
 
 // Whether `lent` answers for every zone that `own` is a trimmed copy of.
 pub spec fn replaces(lent: [u8], own: [u8], years: Span) -> Bool {
   opaque
-  every original: Contents, mine: Contents, needs_fat: Bool {
-    if tzif.encodes(own, mine, needs_fat) and says_the_same(mine, original, years) {
-      answers_for(lent, original, mine, needs_fat, years)
+  every original: Contents, mine: Contents, needed: Layout {
+    if tzif.encodes(own, mine, needed) and says_the_same(mine, original, years) {
+      answers_for(lent, original, mine, needed, years)
     }
   }
 }
@@ -59,28 +59,26 @@ pub proof fn lending_is_safe(lent: [u8], own: [u8], years: Span) {
   require lent == own or (is_encoded(lent) and stands_in(lent, own, years))
   claim replaces(lent, own, years)
 
-  prove every original: Contents, mine: Contents, needs_fat: Bool {
-    if tzif.encodes(own, mine, needs_fat) and says_the_same(mine, original, years) {
-      answers_for(lent, original, mine, needs_fat, years)
+  prove every original: Contents, mine: Contents, needed: Layout {
+    if tzif.encodes(own, mine, needed) and says_the_same(mine, original, years) {
+      answers_for(lent, original, mine, needed, years)
     }
   } by {
     if lent == own {
-      it_answers(own, mine, needs_fat, original, mine, needs_fat, years)
+      it_answers(own, mine, needed, original, mine, needed, years)
     } else {
-      prove every theirs: Contents, is_fat: Bool {
-        if tzif.encodes(lent, theirs, is_fat) {
-          answers_for(lent, original, mine, needs_fat, years)
-        }
+      prove every theirs: Contents, layout: Layout {
+        if tzif.encodes(lent, theirs, layout) { answers_for(lent, original, mine, needed, years) }
       } by {
         unfold stands_in(lent, own, years)
         prove says_the_same(theirs, mine, years)
         kept_years.agreement_carries_over(theirs.zone, mine.zone, original.zone, years)
-        it_answers(lent, theirs, is_fat, original, mine, needs_fat, years)
+        it_answers(lent, theirs, layout, original, mine, needed, years)
       }
 
       prove every theirs: Contents {
-        if tzif.encodes(lent, theirs, true) or tzif.encodes(lent, theirs, false) {
-          answers_for(lent, original, mine, needs_fat, years)
+        if tzif.encodes(lent, theirs, :fat) or tzif.encodes(lent, theirs, :slim) {
+          answers_for(lent, original, mine, needed, years)
         }
       }
     }
@@ -90,15 +88,15 @@ pub proof fn lending_is_safe(lent: [u8], own: [u8], years: Span) {
 proof fn it_answers(
   bytes: [u8],
   lent: Contents,
-  is_fat: Bool,
+  layout: Layout,
   original: Contents,
   trimmed: Contents,
-  needs_fat: Bool,
+  needed: Layout,
   years: Span,
 ) {
-  require tzif.encodes(bytes, lent, is_fat), is_fat or not needs_fat
+  require tzif.encodes(bytes, lent, layout), layout is :fat or needed is :slim
   require says_the_same(lent, original, years), misreading.adds_no_doubt(lent, trimmed, years)
-  claim answers_for(bytes, original, trimmed, needs_fat, years)
+  claim answers_for(bytes, original, trimmed, needed, years)
 
-  unfold answers_for(bytes, original, trimmed, needs_fat, years)
+  unfold answers_for(bytes, original, trimmed, needed, years)
 }

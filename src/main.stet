@@ -109,6 +109,12 @@ fn chosen_contents(file: tzif.File, is_narrow: Bool) -> read Contents {
   if is_narrow { file.narrow.contents } else { file.contents() }
 }
 
+fn asked_layout(has_fat_option: Bool) -> Layout {
+  claim (result is :fat) == has_fat_option
+
+  if has_fat_option { :fat } else { :slim }
+}
+
 // With no path, the input is standard input, which can only name its file before it's read.
 fn check_not_input(out: cli.File, source: Path?) {
   claim if succeeds and source is not none { io.is_same_file returned false }
@@ -160,7 +166,7 @@ fn build(list: cli.FileOrDash, options: Build) -> u8 {
   text = io.reader_or_stdin(list.path()).read_all().utf8_lossy()
   listed = listing.parse(text) catch e { fail FileError { name: list.text(), problem: "{e}" } }
   zone = listed.zone.anchored(earliest_portable_instant)
-  layout: Layout = if options.fat { :fat } else { :slim }
+  layout = asked_layout(options.fat)
   save(Contents { zone, leaps: listed.leaps }, options.out, layout, span.all_time)
   if misreading.warning(listed) is some(message) { warn(message, options.out) }
   exit_success
@@ -201,13 +207,13 @@ fn trim_file(name: cli.File, options: Trim) -> u8 {
   check_not_input(options.out, name.path())
   original = load(name)
   years = Span.of_years(options.from, options.to)
-  layout = trimmed_layout(original, options.fat)
+  layout = trimmed_layout(original, asked_layout(options.fat))
   save(trim.trim(original.contents(), years, layout), options.out, layout, years)
   exit_success
 }
 
-fn trimmed_layout(original: tzif.File, is_fat_asked_for: Bool) -> Layout {
-  if is_fat_asked_for or original.narrow.version == 1 { :fat } else { :slim }
+fn trimmed_layout(original: tzif.File, asked: Layout) -> Layout {
+  if original.narrow.version == 1 { :fat } else { asked }
 }
 
 fn to_local(file: cli.File, text: Str) -> u8 {

@@ -5,24 +5,24 @@ import ./kept_years
 import ./lending { is_encoded, lending_is_safe, replaces, stands_in }
 import ./misreading { Obstacle }
 import ./span { Span }
-import ./tzif { Contents }
+import ./tzif { Contents, Layout }
 
 // One of an image's distinct files. In the years, it answers just as its zones' originals do.
 type Stored {
   bytes: [u8],
   names: [Text],
   contents: Contents,
-  is_fat: Bool,
+  layout: Layout,
   obstacles: List<Obstacle>,
 }
-  claim every contents: Contents, is_fat: Bool {
-    if tzif.encodes(@bytes, contents, is_fat) { @contents == contents and @is_fat == is_fat }
+  claim every contents: Contents, layout: Layout {
+    if tzif.encodes(@bytes, contents, layout) { @contents == contents and @layout == layout }
   }
 
 fn Stored.new(bytes: [u8], names: [Text]) -> Stored {
   file = tzif.decode(bytes)
   obstacles = misreading.obstacles(file.contents().zone)
-  Stored { bytes, names, contents: file.contents(), is_fat: file.is_fat(), obstacles }
+  Stored { bytes, names, contents: file.contents(), layout: file.layout(), obstacles }
 }
 
 // Gives each name the smallest file that can stand in for its own.
@@ -124,7 +124,7 @@ fn sorts_before(a: Stored, b: Stored, years: Span) -> Bool {
 fn can_stand_in(lent: Stored, own: Stored, years: Span) -> Bool {
   claim if result { stands_in(lent.bytes, own.bytes, years) }
 
-  (lent.is_fat or not own.is_fat)
+  (lent.layout is :fat or own.layout is :slim)
     and lent.contents.leaps == own.contents.leaps
     and lent.obstacles.all(obstacle => own.obstacles.has(obstacle))
     and misreading.is_read_as_well(lent.contents, own.contents, years)

@@ -71,7 +71,7 @@ fn trim_tree(folder: cli.File, options: TrimTree) -> u8 {
   var trimmed = trim_zones(trees[0], names.sorted(chosen.zones), options)
   if options.merge {
     years = Span.of_years(options.from, options.to)
-    proof replacements_serve(years, options.fat)
+    proof replacements_serve(years, asked_layout(options.fat))
     trimmed = merge.merge(trimmed, years)
   }
 
@@ -93,40 +93,50 @@ fn check_new_folder(out: cli.File, source: cli.File) {
 spec fn is_trimmed_copy(bytes: [u8], name: Str, options: TrimTree) -> Bool {
   any load_zone(_, loaded) returned original {
     loaded == name
-      and is_trim_of(bytes, original, Span.of_years(options.from, options.to), options.fat)
+      and is_trim_of(
+        bytes,
+        original,
+        Span.of_years(options.from, options.to),
+        asked_layout(options.fat),
+      )
   }
 }
 
-spec fn is_trim_of(bytes: [u8], original: tzif.File, years: Span, is_fat: Bool) -> Bool {
+// A version 1 file's readers need the 32-bit section, whichever layout was asked for.
+spec fn needed_layout(original: tzif.File, asked: Layout) -> Layout {
+  if asked is :fat or original.narrow.version == 1 { :fat } else { :slim }
+}
+
+spec fn is_trim_of(bytes: [u8], original: tzif.File, years: Span, asked: Layout) -> Bool {
   opaque
-  trimmed = trim.trim(original.contents(), years, trimmed_layout(original, is_fat))
-  tzif.encodes(bytes, trimmed, is_fat or original.narrow.version == 1)
+  trimmed = trim.trim(original.contents(), years, needed_layout(original, asked))
+  tzif.encodes(bytes, trimmed, needed_layout(original, asked))
     and lending.says_the_same(trimmed, original.contents(), years)
 }
 
 // Whether the bytes do all that `trim` promises for the zone that was loaded by this name.
 spec fn keeps_promises(bytes: [u8], name: Str, options: TrimTree) -> Bool {
   any load_zone(_, loaded) returned original {
-    loaded == name and serves(bytes, original, Span.of_years(options.from, options.to), options.fat)
+    loaded == name
+      and serves(
+        bytes,
+        original,
+        Span.of_years(options.from, options.to),
+        asked_layout(options.fat),
+      )
   }
 }
 
-spec fn serves(bytes: [u8], original: tzif.File, years: Span, is_fat: Bool) -> Bool {
+spec fn serves(bytes: [u8], original: tzif.File, years: Span, asked: Layout) -> Bool {
   opaque
-  trimmed = trim.trim(original.contents(), years, trimmed_layout(original, is_fat))
-  lending.answers_for(
-    bytes,
-    original.contents(),
-    trimmed,
-    is_fat or original.narrow.version == 1,
-    years,
-  )
+  trimmed = trim.trim(original.contents(), years, needed_layout(original, asked))
+  lending.answers_for(bytes, original.contents(), trimmed, needed_layout(original, asked), years)
 }
 
-proof fn replacements_serve(years: Span, is_fat: Bool) {
+proof fn replacements_serve(years: Span, asked: Layout) {
   claim every lent: List<u8>, own: List<u8>, original: tzif.File {
-    if is_trim_of(own, original, years, is_fat) and lending.replaces(lent, own, years) {
-      serves(lent, original, years, is_fat)
+    if is_trim_of(own, original, years, asked) and lending.replaces(lent, own, years) {
+      serves(lent, original, years, asked)
     }
   }
 }
@@ -154,7 +164,7 @@ fn trim_zones(source: Tree, chosen: [Text], options: TrimTree) -> Image {
     }
 
     original = load_zone(source, name)
-    bytes = trimmed_bytes(original, years, options.fat) catch e {
+    bytes = trimmed_bytes(original, years, asked_layout(options.fat)) catch e {
       fail FileError { name: source.full_name(name), problem: "{e}" }
     }
 
@@ -164,18 +174,18 @@ fn trim_zones(source: Tree, chosen: [Text], options: TrimTree) -> Image {
   trimmed
 }
 
-fn trimmed_bytes(original: tzif.File, years: Span, is_fat: Bool) -> List<u8> {
+fn trimmed_bytes(original: tzif.File, years: Span, asked: Layout) -> List<u8> {
   proved require tzif.is_readable(original.contents().zone.rule)
   claim if succeeds {
-    is_trim_of(result, original, years, is_fat) and lending.is_encoded(result)
+    is_trim_of(result, original, years, asked) and lending.is_encoded(result)
   }
 
-  layout = trimmed_layout(original, is_fat)
+  layout = trimmed_layout(original, asked)
   trimmed = trim.trim(original.contents(), years, layout)
   prove tzif.is_readable(trimmed.zone.rule)
   prove kept_years.agree(trimmed.zone, original.contents().zone, years)
   bytes = tzif.encode(trimmed, layout, years)
-  prove tzif.encodes(bytes, trimmed, true) or tzif.encodes(bytes, trimmed, false)
+  prove tzif.encodes(bytes, trimmed, :fat) or tzif.encodes(bytes, trimmed, :slim)
   prove lending.is_encoded(bytes) by { unfold lending.is_encoded(bytes) }
   bytes
 }

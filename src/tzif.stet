@@ -32,8 +32,10 @@ pub fn File.contents(self) -> read Contents {
   if @wide is some(wide) { wide.contents } else { @narrow.contents }
 }
 
-// For a file that `encode` wrote, this tells whether its layout was fat.
-pub fn File.is_fat(self) -> Bool { not @narrow.contents.zone.transitions.is_empty() }
+// For a file that `encode` wrote, this is the layout that it was given.
+pub fn File.layout(self) -> Layout {
+  if @narrow.contents.zone.transitions.is_empty() { :slim } else { :fat }
+}
 
 // A file that's written is accepted, and each of its sections says what it was meant to. This is
 // only here to be proved. Every rule meets the condition, by `rule.every_rule_reads_back`.
@@ -61,18 +63,18 @@ pub spec fn spells_twice(bytes: [u8], contents: Contents) -> Bool {
 }
 
 // Whether they say it once, with an empty 32-bit section, or else twice if they're fat.
-pub spec fn encodes(bytes: [u8], contents: Contents, is_fat: Bool) -> Bool {
+pub spec fn encodes(bytes: [u8], contents: Contents, layout: Layout) -> Bool {
   opaque
   is_readable(contents.zone.rule) and any narrow: Block, narrow_says: Contents, wide: Block {
     is_file(bytes, narrow, narrow_says, wide, contents)
-      and (narrow_says.zone.transitions.size > 0) == is_fat
-      and if is_fat { agrees_in_32_bits(narrow_says, contents) }
+      and (narrow_says.zone.transitions.size > 0) == (layout is :fat)
+      and if layout is :fat { agrees_in_32_bits(narrow_says, contents) }
   }
 }
 
-pub proof fn encoding_spells(bytes: [u8], contents: Contents, is_fat: Bool) {
-  require encodes(bytes, contents, is_fat)
-  claim spells(bytes, contents) and if is_fat { spells_twice(bytes, contents) }
+pub proof fn encoding_spells(bytes: [u8], contents: Contents, layout: Layout) {
+  require encodes(bytes, contents, layout)
+  claim spells(bytes, contents) and if layout is :fat { spells_twice(bytes, contents) }
 }
 
 spec fn agrees_in_32_bits(narrow: Contents, contents: Contents) -> Bool {

@@ -30,9 +30,9 @@ pub fn decode(bytes: [u8]) -> File {
     if spells(bytes, contents) { succeeds and result.contents() == contents }
   }
 
-  claim every contents: Contents, is_fat: Bool {
-    if encodes(bytes, contents, is_fat) {
-      succeeds and result.contents() == contents and result.is_fat() == is_fat
+  claim every contents: Contents, layout: Layout {
+    if encodes(bytes, contents, layout) {
+      succeeds and result.contents() == contents and result.layout() == layout
     }
   }
 

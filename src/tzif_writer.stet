@@ -17,9 +17,7 @@ pub TooLarge is Shown {
 pub fn encode(contents: Contents, layout: Layout, years: Span = all_time) -> List<u8> {
   claim if succeeds and is_readable(contents.zone.rule) { spells(result, contents) }
   claim if succeeds and layout is :fat { spells_twice(result, contents) }
-  claim if succeeds and is_readable(contents.zone.rule) {
-    encodes(result, contents, layout is :fat)
-  }
+  claim if succeeds and is_readable(contents.zone.rule) { encodes(result, contents, layout) }
 
   claim if succeeds {
     version = version_for(contents)
@@ -36,8 +34,8 @@ pub fn encode(contents: Contents, layout: Layout, years: Span = all_time) -> Lis
   write_block(edit out, wide, :wide)
   out.extend("\n{contents.zone.rule?.text else ""}\n")
   prove is_file(out, narrow, narrow_says, wide, contents)
-  prove if is_readable(contents.zone.rule) { encodes(out, contents, layout is :fat) } by {
-    unfold encodes(out, contents, layout is :fat)
+  prove if is_readable(contents.zone.rule) { encodes(out, contents, layout) } by {
+    unfold encodes(out, contents, layout)
   }
 
   out
