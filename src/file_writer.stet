@@ -13,6 +13,8 @@ const perhaps_written = "the output may have been written"
 // A save's last sync comes after its rename, so a failing disk can leave the new file in place. The
 // old one is held open until then, so that it can be put back.
 fn write_output(out: cli.File, bytes: [u8]) {
+  proved require tzif.is_encoded(bytes)
+
   before = io.stat(out.path())
   var old_file: io.File? = none
   if before?.kind == :file {

@@ -4,6 +4,7 @@ import ./compare { Difference, first_difference }
 import ./span { Span }
 import ./time_type { TimeType }
 import ./times { Instant }
+import ./tzif { Contents }
 import ./zone { Zone }
 
 pub spec fn is_kept(zone: Zone, years: Span, instant: Instant) -> Bool {
@@ -17,6 +18,11 @@ pub spec fn differ_at(a: Zone, b: Zone, years: Span, instant: Instant) -> Bool {
 
 pub spec fn agree(a: Zone, b: Zone, years: Span) -> Bool {
   every instant: Instant { not differ_at(a, b, years, instant) }
+}
+
+pub spec fn says_the_same(a: Contents, b: Contents, years: Span) -> Bool {
+  opaque
+  agree(a.zone, b.zone, years) and a.leaps == b.leaps
 }
 
 pub proof fn agreement_carries_over(a: Zone, b: Zone, c: Zone, years: Span) {

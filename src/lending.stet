@@ -1,8 +1,8 @@
 // Why a zone can take another's file and still keep `trim`'s promises. This is all for proofs.
-import ./kept_years
+import ./kept_years { says_the_same }
 import ./misreading
 import ./span { Span }
-import ./tzif { Contents, Layout }
+import ./tzif { Contents, Layout, is_encoded }
 
 // What `merge` checks before one trimmed file takes the place of another.
 pub spec fn stands_in(lent: [u8], own: [u8], years: Span) -> Bool {
@@ -14,11 +14,6 @@ pub spec fn stands_in(lent: [u8], own: [u8], years: Span) -> Bool {
         and (layout is :fat or needed is :slim)
     }
   }
-}
-
-pub spec fn says_the_same(a: Contents, b: Contents, years: Span) -> Bool {
-  opaque
-  kept_years.agree(a.zone, b.zone, years) and a.leaps == b.leaps
 }
 
 // Whether the bytes serve the original's readers as well as its trimmed copy does.
@@ -35,13 +30,6 @@ pub spec fn answers_for(
       and (layout is :fat or needed is :slim)
       and says_the_same(lent, original, years)
       and misreading.adds_no_doubt(lent, trimmed, years)
-  }
-}
-
-pub spec fn is_encoded(bytes: [u8]) -> Bool {
-  opaque
-  any contents: Contents {
-    tzif.encodes(bytes, contents, :fat) or tzif.encodes(bytes, contents, :slim)
   }
 }
 

@@ -11,7 +11,6 @@ import ./choice { Choice }
 import ./compare
 import ./convert
 import ./image { Image }
-import ./kept_years
 import ./lending
 import ./listing
 import ./merge
@@ -74,9 +73,9 @@ Compare is cli.Cli {
   from as "--from YEAR", to as "--to YEAR", narrow as "--32-bit"
 }
 
-// Files are only changed by `save` and `save_tree`.
+// Files are only changed by `write_output` and `save_tree`.
 claim never uses files except [files.read, write_output, save_tree]
-claim never uses write_output except [save]
+claim never uses write_output except [build, trim_file]
 claim never uses save_tree except [trim_tree]
 
 const exit_success: u8 = 0
@@ -132,28 +131,17 @@ fn check_not_input(out: cli.File, source: Path?) {
   }
 }
 
-fn save(contents: Contents, out: cli.File, layout: Layout, years: Span) {
-  proved require tzif.is_readable(contents.zone.rule)
-  claim before write_output(_, bytes) { tzif.spells(bytes, contents) }
-  claim before write_output(_, bytes) { layout is :slim or tzif.spells_twice(bytes, contents) }
-  claim if succeeds { write_output returned _ }
-
-  bytes = tzif.encode(contents, layout, years)
-  write_output(out, bytes)
-}
-
 fn build(list: cli.FileOrDash, options: Build) -> u8 {
-  claim before save(_, _, layout, _) { (layout is :fat) == options.fat }
-  claim before save(built, _, _, _) {
+  claim before write_output(_, bytes) {
     any listing.parse(_) returned listed {
-      has_only_a_rule = listed.zone.transitions.size == 0 and listed.zone.rule is not none
-      built.leaps == listed.leaps and every instant: Instant {
-        built.zone.type_at(instant) == listed.zone.type_at(instant)
-          or (has_only_a_rule and instant < -(1 << 59))
+      any built: Contents {
+        tzif.encodes(bytes, built, asked_layout(options.fat))
+          and says_what_was_listed(built, listed)
       }
     }
   }
 
+  claim if succeeds { write_output returned _ }
   claim if succeeds {
     any listing.parse(_) returned listed {
       is_safe =
@@ -166,10 +154,18 @@ fn build(list: cli.FileOrDash, options: Build) -> u8 {
   text = io.reader_or_stdin(list.path()).read_all().utf8_lossy()
   listed = listing.parse(text) catch e { fail FileError { name: list.text(), problem: "{e}" } }
   zone = listed.zone.anchored(earliest_portable_instant)
-  layout = asked_layout(options.fat)
-  save(Contents { zone, leaps: listed.leaps }, options.out, layout, span.all_time)
+  built = Contents { zone, leaps: listed.leaps }
+  write_output(options.out, tzif.encode(built, asked_layout(options.fat), span.all_time))
   if misreading.warning(listed) is some(message) { warn(message, options.out) }
   exit_success
+}
+
+spec fn says_what_was_listed(built: Contents, listed: Contents) -> Bool {
+  has_only_a_rule = listed.zone.transitions.size == 0 and listed.zone.rule is not none
+  built.leaps == listed.leaps and every instant: Instant {
+    built.zone.type_at(instant) == listed.zone.type_at(instant)
+      or (has_only_a_rule and instant < -(1 << 59))
+  }
 }
 
 // Says nothing if standard error is known to lead to the output, as with `-o /dev/stdout 2>&1`.
@@ -189,31 +185,23 @@ fn inspect(name: cli.File, options: Inspect) -> u8 {
 }
 
 fn trim_file(name: cli.File, options: Trim) -> u8 {
-  // Whoever reads a file that has no 64-bit section may need the 32-bit one.
-  claim before save(_, _, layout, _) {
-    any load(_) returned file { (layout is :fat) == (options.fat or file.wide is none) }
-  }
-
-  claim before save(trimmed, _, layout, _) {
+  claim before write_output(_, bytes) {
     any load(_) returned file {
-      years = Span.of_years(options.from, options.to)
-      trimmed == trim.trim(file.contents(), years, layout)
-        and every instant in years.first..=years.last {
-          trimmed.zone.type_at(instant) == file.contents().zone.type_at(instant)
-        }
+      trim.is_trim_of(
+        bytes,
+        file,
+        Span.of_years(options.from, options.to),
+        asked_layout(options.fat),
+      )
     }
   }
 
-  check_not_input(options.out, name.path())
-  original = load(name)
-  years = Span.of_years(options.from, options.to)
-  layout = trimmed_layout(original, asked_layout(options.fat))
-  save(trim.trim(original.contents(), years, layout), options.out, layout, years)
-  exit_success
-}
+  claim if succeeds { write_output returned _ }
 
-fn trimmed_layout(original: tzif.File, asked: Layout) -> Layout {
-  if original.narrow.version == 1 { :fat } else { asked }
+  check_not_input(options.out, name.path())
+  years = Span.of_years(options.from, options.to)
+  write_output(options.out, trim.trimmed_bytes(load(name), years, asked_layout(options.fat)))
+  exit_success
 }
 
 fn to_local(file: cli.File, text: Str) -> u8 {

@@ -6,7 +6,7 @@ import server/scenarios {
 import system { FakeDisk }
 import ./calendar { Date }
 import ./odd_samples { Landmark, OddSample }
-import ./samples { new_york_bytes }
+import ./samples { encoded, new_york_bytes }
 
 fn with_tool(scene: fn()) {
   scenarios.run(main, autostart: false, () => {
@@ -135,7 +135,7 @@ test "however the disk fails, a failed run leaves the files as they were, or say
   passed = each(0..=most)
   scenarios.run(main, autostart: false, () => {
     write_file("old", "old")
-    write_file("in/EST", tzif.encode(listing.parse(small_list), :slim))
+    write_file("in/EST", encoded(listing.parse(small_list), :slim))
     before = main_host().edit_disk(disk => copy disk.files)
     main_host().edit_disk(disk => fault.start(edit disk, passed))
     ran = run_command(saving.arguments, input: small_list)
@@ -251,7 +251,7 @@ test "a trimmed version 1 file keeps its 32-bit section, until it's trimmed agai
 
 // Returns a version 1 file, with as much of the contents as 32-bit times can say.
 fn as_version_1(contents: Contents) -> List<u8> {
-  var bytes = tzif.encode(contents, :fat)
+  var bytes = encoded(contents, :fat)
   bytes.truncate(tzif.decode(bytes).narrow.size)
   bytes[4] = 0
   bytes
@@ -334,7 +334,7 @@ test "build warns of a rule that others misread, and no other command does" with
 
     odd_day = "initial -05:00 EST\n2020-01-01T00:00:00Z -05:00 EST\nrule EST5EDT,J59,J300\n"
     expect run_command("build - -o day", input: odd_day) == warned("its dates are unusual")
-    expect read_file_bytes("day") == tzif.encode(listing.parse(odd_day), :slim)
+    expect read_file_bytes("day") == encoded(listing.parse(odd_day), :slim)
     expect run_command("trim day -o small") == CommandResult {}
 
     failed = run_command("build - -o missing/day", input: odd_day)
@@ -351,7 +351,7 @@ test "build warns of a join that others misread, and writes just what's listed" 
 
     expect run_command("build - -o late", input: list)
       == warned("it doesn't join smoothly onto the last transition")
-    expect read_file_bytes("late") == tzif.encode(listing.parse(list), :slim)
+    expect read_file_bytes("late") == encoded(listing.parse(list), :slim)
     expect listed("late") == list
   })
 }
@@ -387,7 +387,7 @@ test "build warns of a file that Python can't load, and writes just what's liste
     ] {
       expect run_command("build - -o odd", input: list)
         == CommandResult { stderr: "{start} {because}\n" }
-      expect read_file_bytes("odd") == tzif.encode(listing.parse(list), :slim)
+      expect read_file_bytes("odd") == encoded(listing.parse(list), :slim)
     }
   })
 }

@@ -2,10 +2,10 @@
 import system
 import ./image { Image }
 import ./kept_years
-import ./lending { is_encoded, lending_is_safe, replaces, stands_in }
+import ./lending { lending_is_safe, replaces, stands_in }
 import ./misreading { Obstacle }
 import ./span { Span }
-import ./tzif { Contents, Layout }
+import ./tzif { Contents, Layout, is_encoded }
 
 // One of an image's distinct files. In the years, it answers just as its zones' originals do.
 type Stored {

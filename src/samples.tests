@@ -1,9 +1,10 @@
 // Zones for the other tests.
 import ./listing
 import ./rule { Rule }
+import ./span { all_time }
 import ./time_type { TimeType }
 import ./times { Instant }
-import ./tzif { Contents }
+import ./tzif { Contents, Layout }
 import ./zone { Transition, Zone }
 
 pub fn at(text: Str) -> Instant {
@@ -14,6 +15,11 @@ pub fn listed(contents: Contents) -> Text {
   var text = ""
   listing.write(contents, line => text.add(line))
   text
+}
+
+// Returns a file that's meant for all years.
+pub fn encoded(contents: Contents, layout: Layout) -> List<u8> {
+  tzif.encode(contents, layout, all_time)
 }
 
 // America/New_York from release 2025b of the tz database, which is in the public domain.

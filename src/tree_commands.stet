@@ -93,25 +93,13 @@ fn check_new_folder(out: cli.File, source: cli.File) {
 spec fn is_trimmed_copy(bytes: [u8], name: Str, options: TrimTree) -> Bool {
   any load_zone(_, loaded) returned original {
     loaded == name
-      and is_trim_of(
+      and trim.is_trim_of(
         bytes,
         original,
         Span.of_years(options.from, options.to),
         asked_layout(options.fat),
       )
   }
-}
-
-// A version 1 file's readers need the 32-bit section, whichever layout was asked for.
-spec fn needed_layout(original: tzif.File, asked: Layout) -> Layout {
-  if asked is :fat or original.narrow.version == 1 { :fat } else { :slim }
-}
-
-spec fn is_trim_of(bytes: [u8], original: tzif.File, years: Span, asked: Layout) -> Bool {
-  opaque
-  trimmed = trim.trim(original.contents(), years, needed_layout(original, asked))
-  tzif.encodes(bytes, trimmed, needed_layout(original, asked))
-    and lending.says_the_same(trimmed, original.contents(), years)
 }
 
 // Whether the bytes do all that `trim` promises for the zone that was loaded by this name.
@@ -129,13 +117,19 @@ spec fn keeps_promises(bytes: [u8], name: Str, options: TrimTree) -> Bool {
 
 spec fn serves(bytes: [u8], original: tzif.File, years: Span, asked: Layout) -> Bool {
   opaque
-  trimmed = trim.trim(original.contents(), years, needed_layout(original, asked))
-  lending.answers_for(bytes, original.contents(), trimmed, needed_layout(original, asked), years)
+  trimmed = trim.trim(original.contents(), years, trim.needed_layout(original, asked))
+  lending.answers_for(
+    bytes,
+    original.contents(),
+    trimmed,
+    trim.needed_layout(original, asked),
+    years,
+  )
 }
 
 proof fn replacements_serve(years: Span, asked: Layout) {
   claim every lent: List<u8>, own: List<u8>, original: tzif.File {
-    if is_trim_of(own, original, years, asked) and lending.replaces(lent, own, years) {
+    if trim.is_trim_of(own, original, years, asked) and lending.replaces(lent, own, years) {
       serves(lent, original, years, asked)
     }
   }
@@ -151,7 +145,7 @@ fn trim_zones(source: Tree, chosen: [Text], options: TrimTree) -> Image {
   claim if succeeds {
     every name: Text, bytes: List<u8> {
       if result.holds(name, bytes) {
-        chosen.has(name) and is_trimmed_copy(bytes, name, options) and lending.is_encoded(bytes)
+        chosen.has(name) and is_trimmed_copy(bytes, name, options) and tzif.is_encoded(bytes)
       }
     }
   }
@@ -164,7 +158,7 @@ fn trim_zones(source: Tree, chosen: [Text], options: TrimTree) -> Image {
     }
 
     original = load_zone(source, name)
-    bytes = trimmed_bytes(original, years, asked_layout(options.fat)) catch e {
+    bytes = trim.trimmed_bytes(original, years, asked_layout(options.fat)) catch e {
       fail FileError { name: source.full_name(name), problem: "{e}" }
     }
 
@@ -172,22 +166,6 @@ fn trim_zones(source: Tree, chosen: [Text], options: TrimTree) -> Image {
   }
 
   trimmed
-}
-
-fn trimmed_bytes(original: tzif.File, years: Span, asked: Layout) -> List<u8> {
-  proved require tzif.is_readable(original.contents().zone.rule)
-  claim if succeeds {
-    is_trim_of(result, original, years, asked) and lending.is_encoded(result)
-  }
-
-  layout = trimmed_layout(original, asked)
-  trimmed = trim.trim(original.contents(), years, layout)
-  prove tzif.is_readable(trimmed.zone.rule)
-  prove kept_years.agree(trimmed.zone, original.contents().zone, years)
-  bytes = tzif.encode(trimmed, layout, years)
-  prove tzif.encodes(bytes, trimmed, :fat) or tzif.encodes(bytes, trimmed, :slim)
-  prove lending.is_encoded(bytes) by { unfold lending.is_encoded(bytes) }
-  bytes
 }
 
 fn compare_trees(left: cli.File, right: cli.File, options: CompareTree) -> u8 {

@@ -3,6 +3,7 @@ import server/scenarios {
   CommandResult, check_all_or_nothing, check_concurrent, main_host, read_file_bytes, run_command,
   write_file,
 }
+import ./samples { encoded }
 
 const cet_rule = "rule CET-1CEST,M3.5.0,M10.5.0/3"
 const paris = "initial +00:00 WET\n@33554432 +01:00 CET\n{cet_rule}"
@@ -10,7 +11,7 @@ const berlin = "initial +02:00 CEST dst\n@67108864 +01:00 CET\n{cet_rule}"
 const gmt = "initial +00:00 GMT\nrule GMT0"
 const gmt_minus_1 = "initial +01:00 +01\nrule <+01>-1"
 
-fn write_zone(path: Str, list: Str) { write_file(path, tzif.encode(listing.parse(list), :fat)) }
+fn write_zone(path: Str, list: Str) { write_file(path, encoded(listing.parse(list), :fat)) }
 
 fn with_tree(scene: fn()) {
   scenarios.run(main, autostart: false, () => {
@@ -49,7 +50,7 @@ test "compare-tree lists the zones that are missing or disagree" with scenarios 
 
 test "compare-tree --32-bit reads only RIGHT as an old reader does" with scenarios {
   with_tree(() => {
-    write_file("slim/Etc/GMT", tzif.encode(listing.parse(gmt), :slim))
+    write_file("slim/Etc/GMT", encoded(listing.parse(gmt), :slim))
     expect run_command("compare-tree slim in --only Etc/GMT --32-bit") == CommandResult {}
     expect run_command("compare-tree in slim --only Etc/GMT --32-bit").stdout
       == "Etc/GMT: beginning to forever: +00:00 GMT | +00:00 \"\"\n"

@@ -1,6 +1,7 @@
 // Makes a smaller zone that gives the same answers within a span.
 import ./compare { agree, first_disagreement }
 import ./joining { is_misjoined }
+import ./kept_years
 import ./leap_seconds { LeapSeconds }
 import ./misreading
 import ./span { Span }
@@ -8,8 +9,23 @@ import ./times { Instant, Offset }
 import ./tzif { Contents, Layout, max_narrow_time, min_narrow_time }
 import ./zone { Transition, Zone, earliest_portable_instant }
 
+// Returns the file that `trim` saves, and that `trim-tree` gives a zone before any merging.
+pub fn trimmed_bytes(original: tzif.File, years: Span, asked: Layout) -> List<u8> {
+  proved require tzif.is_readable(original.contents().zone.rule)
+  claim if succeeds {
+    is_trim_of(result, original, years, asked) and tzif.is_encoded(result)
+  }
+
+  // Whoever reads a file that has no 64-bit section may need the 32-bit one.
+  layout: Layout = if original.narrow.version == 1 { :fat } else { asked }
+  trimmed = trim(original.contents(), years, layout)
+  prove tzif.is_readable(trimmed.zone.rule)
+  prove kept_years.agree(trimmed.zone, original.contents().zone, years)
+  tzif.encode(trimmed, layout, years)
+}
+
 // Keeps these years both as UTC counts them and as the zone's own clocks do.
-pub fn trim(original: Contents, years: Span, layout: Layout = :slim) -> Contents {
+pub fn trim(original: Contents, years: Span, layout: Layout) -> Contents {
   claim never panics
   claim every instant in years.first..=years.last {
     result.zone.type_at(instant) == original.zone.type_at(instant)
@@ -164,6 +180,19 @@ fn led_in(take zone: Zone, span: Span) -> Zone {
   standard = zone.type_at(at)
   if standard.offset < zone.type_at(span.first).offset { zone.initial = standard }
   zone
+}
+
+// Whether the bytes hold the trimmed original, in the layout that it needs.
+pub spec fn is_trim_of(bytes: [u8], original: tzif.File, years: Span, asked: Layout) -> Bool {
+  opaque
+  layout = needed_layout(original, asked)
+  trimmed = trim(original.contents(), years, layout)
+  tzif.encodes(bytes, trimmed, layout)
+    and kept_years.says_the_same(trimmed, original.contents(), years)
+}
+
+pub spec fn needed_layout(original: tzif.File, asked: Layout) -> Layout {
+  if asked is :fat or original.narrow.version == 1 { :fat } else { :slim }
 }
 
 spec fn has_only_needed_transitions(trimmed: Zone, original: Contents, span: Span) -> Bool {

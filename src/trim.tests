@@ -1,11 +1,11 @@
 import ./convert { instants_showing }
 import ./listing
 import ./odd_samples { OddSample }
-import ./samples { Sample, at, listed, new_york_bytes, probes }
+import ./samples { Sample, at, encoded, listed, new_york_bytes, probes }
 import ./span { WholeYear }
 
 fn trimmed(zone: Zone, from: WholeYear?, to: WholeYear?) -> Text {
-  listed(trim(Contents { zone }, Span.of_years(from, to))).trim_end()
+  listed(trim(Contents { zone }, Span.of_years(from, to), :slim)).trim_end()
 }
 
 fn new_york() -> Zone { tzif.decode(new_york_bytes).contents().zone }
@@ -86,12 +86,13 @@ test "a file that begins in daylight-saving time gets a first transition without
 test "a transition at the earliest time is kept if other readers need it" {
   rest = each("2001-01-01T00:00Z -05:00 EST", "rule EST5EDT,M11.1.0,M3.2.0")
   zone = listing.parse("initial -05:00 EST\n@{Int.min_value()} -04:00 EDT dst\n{rest}").zone
-  expect trim(Contents { zone }, Span.of_years(none, none)).zone.transitions == zone.transitions
+  expect trim(Contents { zone }, Span.of_years(none, none), :slim).zone.transitions
+    == zone.transitions
 }
 
 test "a file with leap seconds keeps them, and the transitions in its span" {
   leaps = listing.parse("initial +00:00 UTC\nleap 78796800 1").leaps
-  kept = trim(Contents { zone: new_york(), leaps }, Span.of_years(2036, none))
+  kept = trim(Contents { zone: new_york(), leaps }, Span.of_years(2036, none), :slim)
   expect kept.leaps == leaps
   expect kept.zone.transitions == new_york().transitions.last_items(4)
   expect kept.zone.rule == new_york().rule
@@ -115,7 +116,7 @@ test "a join that others would misread is followed by the rule's next change, li
 
 test "a join stays as it is if a leap second removes the rule's next change" {
   original = listing.parse("{eet_join}\n{eet_rule}\nleap {at("2028-03-26T01:00Z")} -1")
-  expect trim(original, Span.of_years(2027, none)) == original
+  expect trim(original, Span.of_years(2027, none), :slim) == original
 }
 
 fn fat_initial(list: Str, from: WholeYear?, to: WholeYear?) -> Text {
@@ -161,7 +162,7 @@ test "an odd file gives the same answers once it's trimmed" (
   has_end: Bool,
   layout: Layout,
 ) {
-  original = tzif.decode(tzif.encode(sample.contents(), :slim)).contents()
+  original = tzif.decode(encoded(sample.contents(), :slim)).contents()
   years = Span.of_years(if has_start { 2001 } else { none }, if has_end { 2001 } else { none })
   kept = tzif.decode(tzif.encode(trim(original, years, layout), layout, years)).contents()
   expect kept.leaps == original.leaps
@@ -180,7 +181,7 @@ test "a span can start or end on a second that a leap second removes" {
     leap 1009843199 -2
     """)
 
-  kept = tzif.decode(tzif.encode(trim(original, Span.of_years(2001, 2001)), :slim)).contents()
+  kept = tzif.decode(encoded(trim(original, Span.of_years(2001, 2001), :slim), :slim)).contents()
   expect kept.zone.transitions.map(transition => times.format_utc(transition.at))
     == ["2000-12-31T23:59:59Z", "2001-06-01T00:00:00Z", "2002-01-01T00:00:01Z"]
 }
@@ -256,7 +257,7 @@ test "a trimmed file has just the transitions that it needs" (
     }
 
     // Beyond those, it may only have a transition at either edge that changes nothing.
-    var found = copy trim(Contents { zone, leaps }, years).zone.transitions
+    var found = copy trim(Contents { zone, leaps }, years, :slim).zone.transitions
     start = max(kept.first, earliest_portable_instant)
     if found.first() == Transition { at: start, to: zone.type_at(start) } { found.remove(0) }
 

@@ -6,7 +6,7 @@ import cursor { Cursor }
 import ./leap_seconds { Leap, LeapSeconds }
 import ./name_table
 import ./rule { Rule }
-import ./span { Span, all_time }
+import ./span { Span }
 import ./time_type { TimeType }
 import ./times { Instant, Offset }
 import ./zone { Transition, Zone }
@@ -69,6 +69,14 @@ pub spec fn encodes(bytes: [u8], contents: Contents, layout: Layout) -> Bool {
     is_file(bytes, narrow, narrow_says, wide, contents)
       and (narrow_says.zone.transitions.size > 0) == (layout is :fat)
       and if layout is :fat { agrees_in_32_bits(narrow_says, contents) }
+  }
+}
+
+// Whether they're a file of the kind that `encode` writes.
+pub spec fn is_encoded(bytes: [u8]) -> Bool {
+  opaque
+  any contents: Contents {
+    encodes(bytes, contents, :fat) or encodes(bytes, contents, :slim)
   }
 }
 

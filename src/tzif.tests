@@ -1,6 +1,6 @@
 import ./listing
 import ./odd_samples { OddSample }
-import ./samples { Kind, Sample, at, change, new_york_bytes, probes, us_rule }
+import ./samples { Kind, Sample, at, change, encoded, new_york_bytes, probes, us_rule }
 
 // A version 1 file with two transitions, laid out by hand.
 fn version_1() -> List<u8> {
@@ -88,13 +88,13 @@ fn leaps_of(corrections: [i32]) -> LeapSeconds {
 test "what's written reads back" (sample: Sample, layout: Layout, has_leaps: Bool) {
   leaps = if has_leaps { leaps_of([1, 2]) } else { LeapSeconds.empty() }
   contents = Contents { zone: sample.zone(), leaps }
-  expect decode(encode(contents, layout)).contents() == contents
+  expect decode(encoded(contents, layout)).contents() == contents
 }
 
 test "a fat file's sections agree wherever 32 bits reach" (sample: Sample, era: u8) {
   // The transitions may run across either end of the range.
   zone = sample.zone([min_narrow_time - 86_400, 0, max_narrow_time - 86_400][era % 3])
-  narrow = decode(encode(Contents { zone }, :fat)).narrow.contents.zone
+  narrow = decode(encoded(Contents { zone }, :fat)).narrow.contents.zone
   for instant in probes(zone) + probes(narrow) + [at("2037-07-01T00:00Z"), max_narrow_time] {
     if min_narrow_time <= instant <= max_narrow_time {
       expect narrow.type_at(instant) == zone.type_at(instant)
@@ -107,7 +107,7 @@ test "odd names, offsets and leap seconds read back, in both sections" (
   layout: Layout,
 ) {
   contents = sample.contents()
-  bytes = encode(contents, layout)
+  bytes = encoded(contents, layout)
   file = decode(bytes)
   expect file.contents() == contents
   for i, transition in contents.zone.transitions {
@@ -142,7 +142,7 @@ test "a file with a shared name and a leap second, laid out by hand" {
     leap 78796800 1
     """)
 
-  expect encode(contents, :slim) == bytes
+  expect encoded(contents, :slim) == bytes
   expect decode(bytes).contents() == contents
   expect decode(patched(bytes, 110, [0])) fails leap_seconds.Invalid.no_such_second
 }
@@ -150,7 +150,7 @@ test "a file with a shared name and a leap second, laid out by hand" {
 test "a fat file can have a leap second at its last 32-bit time, or at a change of its rule" {
   leap = each("2147483647 1", "978307199 -1")
   contents = listing.parse("initial +00:00 AAA\nrule AAA0BBB,J365/23:59:59,J180\nleap {leap}")
-  narrow = decode(encode(contents, :fat)).narrow.contents.zone
+  narrow = decode(encoded(contents, :fat)).narrow.contents.zone
   expect "{narrow.type_at(978_307_198)}, {narrow.type_at(978_307_200)}"
     == "+00:00 AAA, +01:00 BBB dst"
 }
@@ -167,7 +167,7 @@ test "a final daylight-saving type that never follows standard time is stored la
   for (kinds, types) in cases {
     transitions = List.filled_by(kinds.size, i => change("@{i}", kinds[i]))
     contents = Contents { zone: Zone { initial: Kind.est.time_type(), transitions, rule: none } }
-    file = decode(encode(contents, :slim))
+    file = decode(encoded(contents, :slim))
     expect file.wide?.counts.types == types
     expect file.contents() == contents
   }
@@ -175,7 +175,7 @@ test "a final daylight-saving type that never follows standard time is stored la
 
 fn version_with(rule: Str, corrections: [i32]) -> Int {
   zone = Zone { initial: Kind.est.time_type(), transitions: [], rule: Rule.parse(rule) }
-  decode(encode(Contents { zone, leaps: leaps_of(corrections) }, :slim)).narrow.version
+  decode(encoded(Contents { zone, leaps: leaps_of(corrections) }, :slim)).narrow.version
 }
 
 expect version_with(us_rule, [1, 2]) == 2
@@ -190,11 +190,11 @@ fn with_types(count: Int, abbreviation: fn(Int) -> Text) -> Contents {
 
 test "the format's limits can be reached, but not passed" {
   for full in [with_types(256, _ => "ABC"), with_types(64, i => i.zero_pad(3))] {
-    expect decode(encode(full, :fat)).contents() == full
+    expect decode(encoded(full, :fat)).contents() == full
   }
 
-  expect encode(with_types(257, _ => "ABC"), :slim) fails TooLarge.types
-  expect encode(with_types(65, i => i.zero_pad(3)), :slim) fails TooLarge.abbreviations
+  expect encoded(with_types(257, _ => "ABC"), :slim) fails TooLarge.types
+  expect encoded(with_types(65, i => i.zero_pad(3)), :slim) fails TooLarge.abbreviations
 }
 
 // Returns contents that use these names, in this order.
@@ -209,7 +209,7 @@ test "abbreviations that fit in a file are written, whichever is used first" {
     [List.filled(300, u8('A')), copy "CET".bytes],
     List.filled_by(26, i => copy letters[25 - i..]),
   ] {
-    expect decode(encode(with_names(names), :fat)).contents() == with_names(names)
+    expect decode(encoded(with_names(names), :fat)).contents() == with_names(names)
   }
 }
 
@@ -227,7 +227,7 @@ test "any abbreviations that a file's table can hold are written" (
   table.grow_to(max(table.size, 300), 'A')
   table.push(0)
   contents = with_names((starts.first_items(254) + [0, 255]).map(at => abbreviation_at(table, at)))
-  expect decode(encode(contents, :slim)).contents() == contents
+  expect decode(encoded(contents, :slim)).contents() == contents
 }
 
 fn last_narrow_transition(list: Str, last_year: Int?) -> Text {

@@ -14,7 +14,7 @@ pub TooLarge is Shown {
 }
 
 // The years are those in which other readers have to get the file right.
-pub fn encode(contents: Contents, layout: Layout, years: Span = all_time) -> List<u8> {
+pub fn encode(contents: Contents, layout: Layout, years: Span) -> List<u8> {
   claim if succeeds and is_readable(contents.zone.rule) { spells(result, contents) }
   claim if succeeds and layout is :fat { spells_twice(result, contents) }
   claim if succeeds and is_readable(contents.zone.rule) { encodes(result, contents, layout) }
