@@ -52,13 +52,22 @@ fn early_guesses(rule: Rule, at: Readable) -> Span? {
 }
 
 // Python leaves each local time after the join to the rule alone, and none before it. That goes
-// wrong if the rule puts its clocks back across the join, just before it or just after.
+// wrong if the rule puts its clocks back across the join, in one of two ways.
+//
+// Just before the join: a zone goes from +01:00 to +02:00 at 01:00Z, as its rule goes back from
+// +03:00. Its clocks skip to 03:00, so Python first asks the rule about 03:00:01. The rule's clocks
+// had shown that at 00:00:01Z too, so Python says +03:00, which the zone never had.
+//
+// Just after it: a zone that stays at -04:00 joins at 05:00Z, so Python never asks the rule about
+// 01:00:00. But the rule goes back to -05:00 and shows that again at 06:00Z, which Python misses.
 fn misleads_python(rule: Rule, at: Readable, before: Offset) -> Bool {
   after = rule.type_at(at).offset
+  first_ruled_time = at + max(before, after) + 1
+  last_listed_time = at + min(before, after)
   rule.offsets().any(offset => {
-    first_ruled = at + max(before, after) + 1 - offset
-    last_listed = at + min(before, after) - offset
-    (first_ruled < at and rule.type_at(first_ruled).offset == offset)
-      or (last_listed > at and rule.type_at(last_listed).offset == offset)
+    // These are the instants at which a clock with this offset shows those two local times.
+    (early, late) = (first_ruled_time - offset, last_listed_time - offset)
+    (early < at and rule.type_at(early).offset == offset)
+      or (late > at and rule.type_at(late).offset == offset)
   })
 }
