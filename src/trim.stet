@@ -72,28 +72,16 @@ pub fn trim(original: Contents, years: Span, layout: Layout) -> Contents {
   claim has_only_needed_transitions(result.zone, original, kept_span(original, years))
 
   span = kept_span(original, years)
-  var zone = shortened(original, span)
-  if span.first > Int.min_value() or original.zone.count_through(span.first) > 0 {
-    zone = zone.anchored(span.first)
-  } else if zone.transitions.size > 0 {
-    // With only a rule, this would change the answers before it, which are in the span.
-    zone = zone.anchored(earliest_portable_instant)
-  }
-
-  prove agree(original.zone, zone, span.first, span.last)
-  prove every instant: Instant { original.zone.mentions(zone.type_at(instant).offset) }
+  var zone = with_first_transition(shortened(original, span), original.zone, span)
   if layout is :fat { zone = led_in(zone, span) }
-  prove agree(original.zone, zone, span.first, span.last)
-  prove every instant: Instant { original.zone.mentions(zone.type_at(instant).offset) }
+  prove is_true_to(zone, original.zone, span)
   Contents { zone, leaps: original.leaps }
 }
 
 // Returns the fewest transitions from which other readers can get the span right.
 fn shortened(original: Contents, span: Span) -> Zone {
   claim never panics
-  claim agree(original.zone, result, span.first, span.last)
-  claim every instant: Instant { original.zone.mentions(result.type_at(instant).offset) }
-  claim original.zone.mentions(result.initial.offset)
+  claim is_true_to(result, original.zone, span)
   claim result.rule is none or result.rule == original.zone.rule
   claim result.transitions.size > 0
     or not result.needs_first_transition()
@@ -101,7 +89,7 @@ fn shortened(original: Contents, span: Span) -> Zone {
     or original.zone.count_through(span.first) > 0
     or original.zone.transitions.size == 0
   claim every kept in result.transitions {
-    (kept.at == span.last + 1 and result.rule is none and original.zone.mentions(kept.to.offset))
+    (kept.at == span.last + 1 and result.rule is none)
       or mends_join(kept, original, span)
       or is_needed(kept, original, span)
   }

@@ -6,6 +6,8 @@ fn earliest_handover(contents: Contents) -> Instant {
   misreading.last_misread(contents)?.saturating_add(1) else Int.min_value()
 }
 
+// Keeps the transitions in the span, up to where the rule can take over. That's not before
+// `earliest`, unless the original hands over sooner itself.
 fn cut(zone: Zone, span: Span, earliest: Instant) -> Zone {
   claim agree(zone, result, span.first, span.last)
   claim every instant: Instant { zone.mentions(result.type_at(instant).offset) }
@@ -29,14 +31,18 @@ fn cut(zone: Zone, span: Span, earliest: Instant) -> Zone {
     return Zone { initial, transitions: zone.transitions[start..count], rule: zone.rule }
   }
 
-  // With no rule, RFC 9636 leaves the time after the last transition unspecified. So a transition
-  // that changes nothing marks how far the file is good for.
   var transitions = copy zone.transitions[start..end]
-  if start < end and not reaches_last_transition {
-    transitions.push(Transition { at: span.last + 1, to: zone.type_at(span.last) })
-  }
+  if start < end and not reaches_last_transition { transitions.push(end_marker(zone, span)) }
 
   Zone { initial, transitions, rule: none }
+}
+
+// With no rule, RFC 9636 leaves the time after the last transition unspecified. So this transition,
+// which changes nothing, marks how far the file is good for.
+fn end_marker(zone: Zone, span: Span) -> Transition {
+  proved require span.last < Int.max_value()
+
+  Transition { at: span.last + 1, to: zone.type_at(span.last) }
 }
 
 // Returns the fewest of the zone's transitions after which its rule predicts the rest of the span,

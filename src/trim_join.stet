@@ -22,6 +22,8 @@ fn rejoined(zone: Zone, span: Span, leaps: LeapSeconds) -> Zone {
 
   var transitions = copy zone.transitions, last = zone.settles_at()
   if next_change(zone, last, span) is some(at) {
+    // A file can't store a transition on a second that's removed, and one a second later wouldn't
+    // be the rule's own change. Other readers misread the rule of a file with leap seconds anyway.
     if leaps.removes(at) { return zone }
     transitions.push(Transition { at, to: zone.type_at(at) })
     last = at
@@ -31,7 +33,7 @@ fn rejoined(zone: Zone, span: Span, leaps: LeapSeconds) -> Zone {
     return Zone { initial: zone.initial, transitions, rule: zone.rule }
   }
 
-  transitions.push(Transition { at: span.last + 1, to: zone.type_at(span.last) })
+  transitions.push(end_marker(zone, span))
   Zone { initial: zone.initial, transitions, rule: none }
 }
 

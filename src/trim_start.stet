@@ -1,6 +1,33 @@
 // Starts a trimmed zone in the way that other readers need.
 part of trim
 
+// Adds a first transition if other readers need one, and there's somewhere to put it.
+fn with_first_transition(take zone: Zone, original: Zone, span: Span) -> Zone {
+  proved require is_true_to(zone, original, span)
+  claim never panics
+  claim is_true_to(result, original, span) and result.rule == old zone.rule
+  claim every kept in result.transitions {
+    (old zone.transitions).has(kept)
+      or kept.at == span.first
+      or (kept.at == earliest_portable_instant and span.first == Int.min_value())
+  }
+
+  claim if result.needs_first_transition() {
+    result.count_through(max(span.first, earliest_portable_instant)) > 0
+      or (span.first == Int.min_value()
+        and original.count_through(span.first) == 0
+        and result == old zone
+        and result.transitions.size == 0)
+  }
+
+  if span.first > Int.min_value() or original.count_through(span.first) > 0 {
+    return zone.anchored(span.first)
+  }
+
+  // With only a rule, this would change the answers before it, which are in the span.
+  if zone.transitions.is_empty() { zone } else { zone.anchored(earliest_portable_instant) }
+}
+
 // dateutil only learns how much daylight-saving time saves by seeing it start, and otherwise puts
 // the clocks back late. If that would happen in the span, this puts standard time before the span.
 fn led_in(take zone: Zone, span: Span) -> Zone {

@@ -15,6 +15,15 @@ pub spec fn needed_layout(original: tzif.File, asked: Layout) -> Layout {
   if asked is :fat or original.narrow.version == 1 { :fat } else { :slim }
 }
 
+// Whether it gives the original's answers in the span, and has none but the original's offsets.
+// Each step keeps this true, so the span's margin is wide enough for the result too.
+spec fn is_true_to(zone: Zone, original: Zone, span: Span) -> Bool {
+  agree(original, zone, span.first, span.last)
+    and original.mentions(zone.initial.offset)
+    and (every kept in zone.transitions { original.mentions(kept.to.offset) })
+    and every instant: Instant { original.mentions(zone.type_at(instant).offset) }
+}
+
 spec fn has_only_needed_transitions(trimmed: Zone, original: Contents, span: Span) -> Bool {
   every kept in trimmed.transitions {
     is_marker = kept.at == span.first
