@@ -16,24 +16,28 @@ pub spec fn differ_at(a: Zone, b: Zone, years: Span, instant: Instant) -> Bool {
     and a.type_at(instant) != b.type_at(instant)
 }
 
-pub spec fn agree(a: Zone, b: Zone, years: Span) -> Bool {
+pub spec fn agree_where_kept(a: Zone, b: Zone, years: Span) -> Bool {
   every instant: Instant { not differ_at(a, b, years, instant) }
 }
 
 pub spec fn says_the_same(a: Contents, b: Contents, years: Span) -> Bool {
   opaque
-  agree(a.zone, b.zone, years) and a.leaps == b.leaps
+  agree_where_kept(a.zone, b.zone, years) and a.leaps == b.leaps
 }
 
 pub proof fn agreement_carries_over(a: Zone, b: Zone, c: Zone, years: Span) {
-  require agree(a, b, years), agree(b, c, years)
-  claim agree(a, c, years)
+  require agree_where_kept(a, b, years), agree_where_kept(b, c, years)
+  claim agree_where_kept(a, c, years)
 }
 
 const beyond_any_offset = 1 << 31
 
-pub fn first_disagreement(a: Zone, b: Zone, years: Span) -> Instant? {
-  claim if result is some(found) { differ_at(a, b, years, found) } else { agree(a, b, years) }
+pub fn first_kept_disagreement(a: Zone, b: Zone, years: Span) -> Instant? {
+  claim if result is some(found) {
+    differ_at(a, b, years, found)
+  } else {
+    agree_where_kept(a, b, years)
+  }
 
   var rest = Span {
     first: years.first.saturating_sub(beyond_any_offset),
@@ -61,7 +65,7 @@ fn first_kept_instant(difference: Difference, years: Span) -> Instant? {
 
 // Orders zones as a dictionary orders words, so a sort brings together those that agree.
 pub fn sorts_before(a: Zone, b: Zone, years: Span) -> Bool {
-  instant = first_disagreement(a, b, years) else return false
+  instant = first_kept_disagreement(a, b, years) else return false
   sort_key(a.type_at(instant), years, instant) < sort_key(b.type_at(instant), years, instant)
 }
 

@@ -4,7 +4,7 @@ import ./samples { EdgeSample, at, kept_hours }
 const year_2001 = Span.of_years(2001, 2001)
 
 fn first_in_2001(a: Str, b: Str) -> Instant? {
-  first_disagreement(listing.parse(a).zone, listing.parse(b).zone, year_2001)
+  first_kept_disagreement(listing.parse(a).zone, listing.parse(b).zone, year_2001)
 }
 
 test "a year starts early on clocks that are east of UTC" {
@@ -31,9 +31,9 @@ test "an open end reaches the first and the last instant" {
   est = listing.parse("initial -05:00 EST").zone
   early = listing.parse("initial +00:00 LMT\n@{Int.min_value() + 1} -05:00 EST").zone
   late = listing.parse("initial -05:00 EST\n@{Int.max_value()} +01:00 CET").zone
-  expect first_disagreement(est, early, Span.of_years(none, 2001)) == Int.min_value()
-  expect first_disagreement(est, late, Span.of_years(2001, none)) == Int.max_value()
-  expect first_disagreement(early, late, year_2001) is none
+  expect first_kept_disagreement(est, early, Span.of_years(none, 2001)) == Int.min_value()
+  expect first_kept_disagreement(est, late, Span.of_years(2001, none)) == Int.max_value()
+  expect first_kept_disagreement(early, late, year_2001) is none
 }
 
 test "a zone sorts with those that agree with it, whatever it says where it isn't kept" {
@@ -55,7 +55,7 @@ test "zones are in one order, and tie just when the same is kept of them" (
   zones = samples.map(sample => sample.zone())
   (a, b, c) = (zones[0], zones[1], zones[2])
   if kept_hours(a) == kept_hours(b) {
-    expect first_disagreement(a, b, year_2001) is none
+    expect first_kept_disagreement(a, b, year_2001) is none
     expect sorts_before(a, c, year_2001) == sorts_before(b, c, year_2001)
   } else {
     expect sorts_before(a, b, year_2001) != sorts_before(b, a, year_2001)

@@ -128,5 +128,5 @@ fn can_stand_in(lent: Stored, own: Stored, years: Span) -> Bool {
     and lent.contents.leaps == own.contents.leaps
     and lent.obstacles.all(obstacle => own.obstacles.has(obstacle))
     and misreading.is_read_as_well(lent.contents, own.contents, years)
-    and kept_years.first_disagreement(lent.contents.zone, own.contents.zone, years) is none
+    and kept_years.first_kept_disagreement(lent.contents.zone, own.contents.zone, years) is none
 }

@@ -23,7 +23,7 @@ pub fn trimmed_bytes(original: tzif.File, years: Span, asked: Layout) -> List<u8
   layout: Layout = if original.narrow.version == 1 { :fat } else { asked }
   trimmed = trim(original.contents(), years, layout)
   prove tzif.is_readable(trimmed.zone.rule)
-  prove kept_years.agree(trimmed.zone, original.contents().zone, years)
+  prove kept_years.agree_where_kept(trimmed.zone, original.contents().zone, years)
   tzif.encode(trimmed, layout, years)
 }
 
