@@ -1,90 +1,62 @@
-// Why a zone can take another's file and still keep `trim`'s promises. This is all for proofs.
+// Why a zone can take another's file and still keep `trim`'s promises. This is all for proofs, and
+// the argument has three steps:
+//
+// 1. Each zone starts with its own file, which `trim.is_trim_of` its original.
+// 2. `merge` only gives it a file that `can_replace` its own. It never sees the originals.
+// 3. By `lending_is_safe`, such a file `keeps_promises` about the original too.
 import ./kept_years { says_the_same }
-import ./misreading
+import ./misreading { adds_no_doubt }
 import ./span { Span }
-import ./tzif { Contents, Layout, is_encoded }
+import ./trim { is_trim_of, needed_layout }
+import ./tzif { Contents, Layout, encodes, is_encoded }
 
 // What `merge` checks before one trimmed file takes the place of another.
-pub spec fn stands_in(lent: [u8], own: [u8], years: Span) -> Bool {
+pub spec fn can_replace(lent: [u8], own: [u8], years: Span) -> Bool {
   opaque
-  every theirs: Contents, layout: Layout, mine: Contents, needed: Layout {
-    if tzif.encodes(lent, theirs, layout) and tzif.encodes(own, mine, needed) {
-      says_the_same(theirs, mine, years)
-        and misreading.adds_no_doubt(theirs, mine, years)
-        and (layout is :fat or needed is :slim)
-    }
-  }
+  lent == own
+    or (is_encoded(lent)
+      and every theirs: Contents, layout: Layout, mine: Contents, needed: Layout {
+        if encodes(lent, theirs, layout) and encodes(own, mine, needed) {
+          (layout is :fat or needed is :slim)
+            and says_the_same(theirs, mine, years)
+            and adds_no_doubt(theirs, mine, years)
+        }
+      })
 }
 
-// Whether the bytes serve the original's readers as well as its trimmed copy does.
-pub spec fn answers_for(
-  bytes: [u8],
-  original: Contents,
-  trimmed: Contents,
-  needed: Layout,
-  years: Span,
-) -> Bool {
+// Whether the bytes serve the original's readers as well as its own trimmed file does.
+pub spec fn keeps_promises(bytes: [u8], original: tzif.File, years: Span, asked: Layout) -> Bool {
   opaque
-  any lent: Contents, layout: Layout {
-    tzif.encodes(bytes, lent, layout)
+  needed = needed_layout(original, asked)
+  mine = trim.trim(original.contents(), years, needed)
+  any theirs: Contents, layout: Layout {
+    encodes(bytes, theirs, layout)
       and (layout is :fat or needed is :slim)
-      and says_the_same(lent, original, years)
-      and misreading.adds_no_doubt(lent, trimmed, years)
+      and says_the_same(theirs, original.contents(), years)
+      and adds_no_doubt(theirs, mine, years)
   }
 }
 
-// Whether `lent` answers for every zone that `own` is a trimmed copy of.
-pub spec fn replaces(lent: [u8], own: [u8], years: Span) -> Bool {
-  opaque
-  every original: Contents, mine: Contents, needed: Layout {
-    if tzif.encodes(own, mine, needed) and says_the_same(mine, original, years) {
-      answers_for(lent, original, mine, needed, years)
-    }
-  }
-}
-
-pub proof fn lending_is_safe(lent: [u8], own: [u8], years: Span) {
-  require lent == own or (is_encoded(lent) and stands_in(lent, own, years))
-  claim replaces(lent, own, years)
-
-  prove every original: Contents, mine: Contents, needed: Layout {
-    if tzif.encodes(own, mine, needed) and says_the_same(mine, original, years) {
-      answers_for(lent, original, mine, needed, years)
+pub proof fn lending_is_safe(years: Span, asked: Layout) {
+  claim every lent: List<u8>, own: List<u8>, original: tzif.File {
+    if is_trim_of(own, original, years, asked) and can_replace(lent, own, years) {
+      keeps_promises(lent, original, years, asked)
     }
   } by {
+    needed = needed_layout(original, asked)
+    mine = trim.trim(original.contents(), years, needed)
+    unfold is_trim_of(own, original, years, asked)
+    unfold can_replace(lent, own, years)
+    unfold keeps_promises(lent, original, years, asked)
     if lent == own {
-      it_answers(own, mine, needed, original, mine, needed, years)
+      prove adds_no_doubt(mine, mine, years)
     } else {
       prove every theirs: Contents, layout: Layout {
-        if tzif.encodes(lent, theirs, layout) { answers_for(lent, original, mine, needed, years) }
+        if encodes(lent, theirs, layout) { says_the_same(theirs, original.contents(), years) }
       } by {
-        unfold stands_in(lent, own, years)
         prove says_the_same(theirs, mine, years)
-        kept_years.agreement_carries_over(theirs.zone, mine.zone, original.zone, years)
-        it_answers(lent, theirs, layout, original, mine, needed, years)
-      }
-
-      prove every theirs: Contents {
-        if tzif.encodes(lent, theirs, :fat) or tzif.encodes(lent, theirs, :slim) {
-          answers_for(lent, original, mine, needed, years)
-        }
+        kept_years.agreement_carries_over(theirs.zone, mine.zone, original.contents().zone, years)
       }
     }
   }
-}
-
-proof fn it_answers(
-  bytes: [u8],
-  lent: Contents,
-  layout: Layout,
-  original: Contents,
-  trimmed: Contents,
-  needed: Layout,
-  years: Span,
-) {
-  require tzif.encodes(bytes, lent, layout), layout is :fat or needed is :slim
-  require says_the_same(lent, original, years), misreading.adds_no_doubt(lent, trimmed, years)
-  claim answers_for(bytes, original, trimmed, needed, years)
-
-  unfold answers_for(bytes, original, trimmed, needed, years)
 }

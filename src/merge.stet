@@ -2,7 +2,7 @@
 import system
 import ./image { Image }
 import ./kept_years
-import ./lending { lending_is_safe, replaces, stands_in }
+import ./lending { can_replace }
 import ./misreading { Obstacle }
 import ./span { Span }
 import ./tzif { Contents, Layout, is_encoded }
@@ -41,7 +41,9 @@ pub fn merge(plain: Image, years: Span) -> Image {
 
   claim if succeeds {
     every name: Text, bytes: List<u8> {
-      if result.holds(name, bytes) { may_get(name, bytes, plain, years) }
+      if result.holds(name, bytes) {
+        any own: List<u8> { plain.holds(name, own) and can_replace(bytes, own, years) }
+      }
     }
   }
 
@@ -61,17 +63,15 @@ pub fn merge(plain: Image, years: Span) -> Image {
     }
 
     invariant every name: Text, bytes: List<u8> {
-      if merged.holds(name, bytes) { may_get(name, bytes, plain, years) }
+      if merged.holds(name, bytes) {
+        any had: List<u8> { plain.holds(name, had) and can_replace(bytes, had, years) }
+      }
     }
 
-    lender = lenders.first_where(i => can_stand_in(files[i], own, years)) else at
-    prove lender == at or stands_in(files[lender].bytes, own.bytes, years)
+    lender = lenders.first_where(i => can_lend(files[i], own, years)) else at
     prove plain.holds(files[lender].names[0], files[lender].bytes)
-    proof lending_is_safe(files[lender].bytes, own.bytes, years)
-    prove every name in own.names {
-      plain.holds(name, own.bytes) and may_get(name, files[lender].bytes, plain, years)
-    }
-
+    prove can_replace(files[lender].bytes, own.bytes, years)
+    prove every name in own.names { plain.holds(name, own.bytes) }
     merged.add_all(own.names, files[lender].bytes)
     if lender == at {
       if at > 0 and sorts_before(files[at - 1], own, years) { lenders.clear() }
@@ -80,10 +80,6 @@ pub fn merge(plain: Image, years: Span) -> Image {
   }
 
   merged
-}
-
-spec fn may_get(name: Str, bytes: [u8], plain: Image, years: Span) -> Bool {
-  any own: List<u8> { plain.holds(name, own) and replaces(bytes, own, years) }
 }
 
 // Puts files that may be shared next to each other, with the one that's preferred first.
@@ -121,8 +117,8 @@ fn sorts_before(a: Stored, b: Stored, years: Span) -> Bool {
 }
 
 // Being alike isn't enough, since each name has to keep all that `trim` promises.
-fn can_stand_in(lent: Stored, own: Stored, years: Span) -> Bool {
-  claim if result { stands_in(lent.bytes, own.bytes, years) }
+fn can_lend(lent: Stored, own: Stored, years: Span) -> Bool {
+  claim if result and is_encoded(lent.bytes) { can_replace(lent.bytes, own.bytes, years) }
 
   (lent.layout is :fat or own.layout is :slim)
     and lent.contents.leaps == own.contents.leaps

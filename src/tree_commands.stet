@@ -44,22 +44,26 @@ fn load_zone(source: Tree, name: Str) -> tzif.File {
 
 fn trim_tree(folder: cli.File, options: TrimTree) -> u8 {
   claim before save_tree(saved, _, _) {
-    any Tree.inventory(_, asked) returned found {
-      asked.only == options.only and asked.except == options.except and every name: Text {
+    any Tree.inventory(_, searched) returned found {
+      searched.only == options.only and searched.except == options.except and every name: Text {
         found.zones.has(name) == any bytes: List<u8> { saved.holds(name, bytes) }
       }
     }
   }
 
   claim before save_tree(saved, _, _) {
+    years = Span.of_years(options.from, options.to)
     every name: Text, bytes: List<u8> {
-      if saved.holds(name, bytes) and not options.merge { is_trimmed_copy(bytes, name, options) }
-    }
-  }
-
-  claim before save_tree(saved, _, _) {
-    every name: Text, bytes: List<u8> {
-      if saved.holds(name, bytes) and options.merge { keeps_promises(bytes, name, options) }
+      if saved.holds(name, bytes) {
+        any load_zone(_, loaded) returned original {
+          loaded == name
+            and if options.merge {
+              lending.keeps_promises(bytes, original, years, asked_layout(options.fat))
+            } else {
+              trim.is_trim_of(bytes, original, years, asked_layout(options.fat))
+            }
+        }
+      }
     }
   }
 
@@ -68,10 +72,11 @@ fn trim_tree(folder: cli.File, options: TrimTree) -> u8 {
   choice = Choice { only: options.only, except: options.except }
   chosen = trees[0].inventory(choice)
   tree.check_choice(choice, trees, chosen.zones)
-  var trimmed = trim_zones(trees[0], names.sorted(chosen.zones), options)
+  years = Span.of_years(options.from, options.to)
+  asked = asked_layout(options.fat)
+  var trimmed = trim_zones(trees[0], names.sorted(chosen.zones), years, asked)
   if options.merge {
-    years = Span.of_years(options.from, options.to)
-    proof replacements_serve(years, asked_layout(options.fat))
+    proof lending.lending_is_safe(years, asked)
     trimmed = merge.merge(trimmed, years)
   }
 
@@ -89,53 +94,7 @@ fn check_new_folder(out: cli.File, source: cli.File) {
   }
 }
 
-// Whether the bytes are a trimmed copy of the zone that was loaded by this name.
-spec fn is_trimmed_copy(bytes: [u8], name: Str, options: TrimTree) -> Bool {
-  any load_zone(_, loaded) returned original {
-    loaded == name
-      and trim.is_trim_of(
-        bytes,
-        original,
-        Span.of_years(options.from, options.to),
-        asked_layout(options.fat),
-      )
-  }
-}
-
-// Whether the bytes do all that `trim` promises for the zone that was loaded by this name.
-spec fn keeps_promises(bytes: [u8], name: Str, options: TrimTree) -> Bool {
-  any load_zone(_, loaded) returned original {
-    loaded == name
-      and serves(
-        bytes,
-        original,
-        Span.of_years(options.from, options.to),
-        asked_layout(options.fat),
-      )
-  }
-}
-
-spec fn serves(bytes: [u8], original: tzif.File, years: Span, asked: Layout) -> Bool {
-  opaque
-  trimmed = trim.trim(original.contents(), years, trim.needed_layout(original, asked))
-  lending.answers_for(
-    bytes,
-    original.contents(),
-    trimmed,
-    trim.needed_layout(original, asked),
-    years,
-  )
-}
-
-proof fn replacements_serve(years: Span, asked: Layout) {
-  claim every lent: List<u8>, own: List<u8>, original: tzif.File {
-    if trim.is_trim_of(own, original, years, asked) and lending.replaces(lent, own, years) {
-      serves(lent, original, years, asked)
-    }
-  }
-}
-
-fn trim_zones(source: Tree, chosen: [Text], options: TrimTree) -> Image {
+fn trim_zones(source: Tree, chosen: [Text], years: Span, asked: Layout) -> Image {
   claim if succeeds {
     every name in chosen {
       any bytes: List<u8> { result.holds(name, bytes) }
@@ -145,12 +104,13 @@ fn trim_zones(source: Tree, chosen: [Text], options: TrimTree) -> Image {
   claim if succeeds {
     every name: Text, bytes: List<u8> {
       if result.holds(name, bytes) {
-        chosen.has(name) and is_trimmed_copy(bytes, name, options) and tzif.is_encoded(bytes)
+        chosen.has(name) and tzif.is_encoded(bytes) and any load_zone(_, loaded) returned original {
+          loaded == name and trim.is_trim_of(bytes, original, years, asked)
+        }
       }
     }
   }
 
-  years = Span.of_years(options.from, options.to)
   var trimmed = Image()
   for at, name in chosen {
     invariant every done in chosen[..at] {
@@ -158,7 +118,7 @@ fn trim_zones(source: Tree, chosen: [Text], options: TrimTree) -> Image {
     }
 
     original = load_zone(source, name)
-    bytes = trim.trimmed_bytes(original, years, asked_layout(options.fat)) catch e {
+    bytes = trim.trimmed_bytes(original, years, asked) catch e {
       fail FileError { name: source.full_name(name), problem: "{e}" }
     }
 
