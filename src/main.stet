@@ -1,5 +1,5 @@
 // The command line. Only this module changes files or touches streams.
-part file_writer, tree_commands, tree_writer
+part failed_save, file_writer, tree_commands, tree_writer
 
 import cli
 import error

@@ -1,11 +1,25 @@
 part of main
 
-// Makes a new folder, which appears whole or not at all. It's built under a hidden name, and the
-// report is printed before it's renamed, so that a lost report leaves nothing to take back.
+// Makes a new folder, which appears whole or not at all. The report is printed before it appears,
+// so that a lost report leaves nothing to take back.
 fn save_tree(trimmed: Image, out: cli.File, report_bytes: [u8]) {
   claim before take_back(_) { is_saved returned true }
 
-  var waiting = trimmed.entries(), is_reported = false
+  var is_reported = false
+  write_tree(trimmed, out, () => {
+    io.write_stdout(report_bytes)
+    is_reported = true
+  }) catch error.Error(e) {
+    // The rename follows the report, and of file_trees' codes only "other" says that it may have
+    // happened. After any of the rest, a folder of that name is somebody else's.
+    may_be_saved = is_reported and e.code == "other"
+    fail FailedSave { cause: tree_failure(e, out), left: undo_tree(trimmed, out, may_be_saved) }
+  }
+}
+
+// Builds the tree under a hidden name, and then renames it.
+fn write_tree(trimmed: Image, out: cli.File, before_rename: fn() fails io.Error) {
+  var waiting = trimmed.entries()
   waiting.reverse()
   keep = file_trees.Preserve { times: false }
   _ = file_trees.save_tree_preserving(
@@ -15,42 +29,40 @@ fn save_tree(trimmed: Image, out: cli.File, report_bytes: [u8]) {
     none,
     (_, edit contents) => {
       if waiting.pop() is some(entry) { return step_for(entry, edit contents) }
-      io.write_stdout(report_bytes)
-      is_reported = true
+      before_rename()
       :done
     },
-  ) catch error.Error(e) {
-    // The last sync comes after the rename, so a failing disk can leave the folder in place.
-    may_be_saved = is_reported and e.code == "other"
-    if may_be_saved and is_saved(trimmed, out) {
+  )
+}
+
+// The error names either the output or an entry in it, and the message names the output just once.
+fn tree_failure(e: error.Error, out: cli.File) -> Text {
+  problem = "{e.detail()}".trim_prefix("\"{out.text()}\": ")
+  "{FileError { name: out.text(), problem }}"
+}
+
+// Takes the folder away if this run saved it. Returns what's left.
+fn undo_tree(trimmed: Image, out: cli.File, may_be_saved: Bool) -> List<Leftover> {
+  var left = List<Leftover>()
+  if may_be_saved {
+    if is_saved(trimmed, out) {
       take_back(out) catch _ {}
     }
 
-    problem = "{e.detail()}".trim_prefix("\"{out.text()}\": ")
-    failure = FileError { name: out.text(), problem }
-    left = what_is_left(out, may_be_saved)
-    if left.is_empty() { fail failure }
-    fail Unsettled { failure: "{failure}", left: left.join("; ") }
-  }
-}
-
-fn what_is_left(out: cli.File, may_be_saved: Bool) -> List<Text> {
-  var left = List<Text>()
-  is_there = (may_be_saved and io.exists(out.path())) catch _ {
-    left.push(perhaps_written)
-    false
+    left = (if io.exists(out.path()) { [:output] } else { [] }) catch _ { [:possible_output] }
   }
 
-  if is_there { left.push(still_written) }
-
-  may_be_hidden = is_hidden(out) catch e { e.reason is not :missing }
-  if may_be_hidden { left.push("a hidden folder may be left beside it") }
+  if may_have_hidden_folder(out) { left.push(:hidden_folder) }
   left
 }
 
-fn is_hidden(out: cli.File) -> Bool {
-  place = Place.of(out)
-  place.parent.exists(place.hidden)
+fn may_have_hidden_folder(out: cli.File) -> Bool {
+  {
+    place = Place.of(out)
+    place.parent.exists(place.hidden)
+  } catch e {
+    e.reason is not :missing
+  }
 }
 
 // Where a tree goes. The hidden name is the one that its save uses, which the limits allow.
