@@ -1,4 +1,4 @@
-import ./samples { Sample, listed }
+import ./samples { Sample, list_text }
 
 test "a listing reads back" (
   sample: Sample,
@@ -9,12 +9,12 @@ test "a listing reads back" (
   initial = TimeType(offset, name.filter(byte => byte != 0))
   leaps = LeapSeconds.checked([Leap { occurrence: 78_796_800, correction }])
   contents = Contents { zone: Zone { ..sample.zone(), initial }, leaps }
-  expect parse(listed(contents)) == contents
+  expect parse(list_text(contents)) == contents
 }
 
 test "comments, spacing and line endings don't matter" {
   text = "\u{FEFF}# A zone\r\n\r\n  initial\t+01:00 CET # winter\r\n2024-03-31T02:00+01:00 +02:00 CEST dst"
-  expect listed(parse(text)) == "initial +01:00 CET\n2024-03-31T01:00:00Z +02:00 CEST dst\n"
+  expect list_text(parse(text)) == "initial +01:00 CET\n2024-03-31T01:00:00Z +02:00 CEST dst\n"
 }
 
 table Ending | text: Str {
@@ -28,7 +28,7 @@ test "no line is lost or miscounted, however each one ends" (
   endings: [(Bool, Ending); 3],
 ) {
   contents = Contents { zone: sample.zone() }
-  lines = copy listed(contents).lines()
+  lines = copy list_text(contents).lines()
   var text = ""
   for i, line in lines {
     (has_comment, ending) = endings[i % 3]

@@ -54,7 +54,7 @@ const small_list = """
   """
 
 // Returns what inspect prints, without its comments.
-fn listed(arguments: Str) -> Text {
+fn inspected(arguments: Str) -> Text {
   run_command("inspect {arguments}").stdout
     .lines()
     .filter(line => not line.starts_with("#"))
@@ -65,11 +65,11 @@ test "build writes what the list says" with scenarios {
   with_tool(() => {
     write_file("list", small_list)
     expect run_command("build list -o slim") == CommandResult {}
-    expect listed("slim") == small_list
-    expect listed("slim --32-bit") == "initial +00:00 \"\""
+    expect inspected("slim") == small_list
+    expect inspected("slim --32-bit") == "initial +00:00 \"\""
     expect run_command("build - -o fat --fat", input: small_list) == CommandResult {}
-    expect listed("fat") == small_list
-    expect listed("fat --32-bit").ends_with("2037-11-01T06:00:00Z -05:00 EST")
+    expect inspected("fat") == small_list
+    expect inspected("fat --32-bit").ends_with("2037-11-01T06:00:00Z -05:00 EST")
   })
 }
 
@@ -234,7 +234,7 @@ test "a trimmed version 1 file keeps its 32-bit section, until it's trimmed agai
   with_tool(() => {
     write_file("old", version_1_bytes())
     expect run_command("trim old --from 2030 --to 2030 -o small") == CommandResult {}
-    expect listed("small --32-bit") == """
+    expect inspected("small --32-bit") == """
       initial +01:00 CET
       1901-12-13T20:45:52Z +01:00 CET
       2030-03-31T01:00:00Z +02:00 CEST dst
@@ -245,7 +245,7 @@ test "a trimmed version 1 file keeps its 32-bit section, until it's trimmed agai
     expect read_file_bytes("small") == read_file_bytes("fat")
 
     expect run_command("trim small -o again") == CommandResult {}
-    expect listed("again --32-bit") == "initial +00:00 \"\""
+    expect inspected("again --32-bit") == "initial +00:00 \"\""
   })
 }
 
@@ -352,7 +352,7 @@ test "build warns of a join that others misread, and writes just what's listed" 
     expect run_command("build - -o late", input: list)
       == warned("it doesn't join smoothly onto the last transition")
     expect read_file_bytes("late") == encoded(listing.parse(list), :slim)
-    expect listed("late") == list
+    expect inspected("late") == list
   })
 }
 

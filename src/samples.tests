@@ -11,7 +11,7 @@ pub fn at(text: Str) -> Instant {
   times.parse_instant(text) else panic("a bad instant in a test")
 }
 
-pub fn listed(contents: Contents) -> Text {
+pub fn list_text(contents: Contents) -> Text {
   var text = ""
   listing.write(contents, line => text.add(line))
   text

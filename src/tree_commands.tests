@@ -157,7 +157,7 @@ test "--merge stores zones that are alike as one file" with scenarios {
     expect run_command("compare-tree in out --from 2027 --to 2040") == CommandResult {}
 
     // This is Berlin's file, which is as small as Paris's and sorts first.
-    expect listed("out/Europe/Paris")
+    expect inspected("out/Europe/Paris")
       == "initial +01:00 CET\n2026-12-31T21:00:00Z +01:00 CET\n{cet_rule}"
   })
 }
@@ -166,7 +166,7 @@ test "--merge shares the smallest file of the zones that are chosen" with scenar
   with_alike_zones(() => {
     command = "trim-tree in --from 2030 --to 2030 --merge"
     expect run_command("{command} -o year") == reported("zones 5, files 3, bytes 365")
-    expect listed("year/Europe/Berlin") == "initial +01:00 CET\n{summer_2030}\nrule CET-1"
+    expect inspected("year/Europe/Berlin") == "initial +01:00 CET\n{summer_2030}\nrule CET-1"
     expect run_command("{command} --except Europe/Rome -o few")
       == reported("zones 4, files 3, bytes 366")
     expect run_command("{command} --only Europe/Paris --only Europe/Berlin -o two").stdout

@@ -1,11 +1,11 @@
 import ./convert { instants_showing }
 import ./listing
 import ./odd_samples { OddSample }
-import ./samples { Sample, at, encoded, listed, new_york_bytes, probes }
+import ./samples { Sample, at, encoded, list_text, new_york_bytes, probes }
 import ./span { WholeYear }
 
 fn trimmed(zone: Zone, from: WholeYear?, to: WholeYear?) -> Text {
-  listed(trim(Contents { zone }, Span.of_years(from, to), :slim)).trim_end()
+  list_text(trim(Contents { zone }, Span.of_years(from, to), :slim)).trim_end()
 }
 
 fn new_york() -> Zone { tzif.decode(new_york_bytes).contents().zone }
