@@ -5,26 +5,19 @@ It's asked in both directions, around each change in the kept years, of the inst
 made-up ones. It's only excused where README.md gives a limit. To try other made-up zones, give a
 first seed and a count.
 """
-import calendar
 import functools
 import random
 import sys
-import zoneinfo
 from bisect import bisect_right
-from collections import Counter, namedtuple
+from collections import Counter
 from datetime import datetime
 from itertools import pairwise
 from pathlib import Path
 
 from readers import PythonReader, dateutil_reader, go_reader, python_zone, run, seconds
+from zones import DAY, HOUR, Type, installed_zones, new_year, type_text
 
-QUARTER, HOUR, DAY = 900, 3600, 86400
-
-Type = namedtuple("Type", "offset name is_dst")
-
-
-def new_year(year):
-    return calendar.timegm((year, 1, 1, 0, 0, 0))
+QUARTER = HOUR // 4
 
 
 @functools.cache
@@ -139,16 +132,9 @@ def check_tree(source, first, last, is_fat):
 
 def copy_installed(folder):
     """Takes each different zone, apart from those with leap seconds."""
-    paths = [(Path(top), path) for top in zoneinfo.TZPATH for path in sorted(Path(top).rglob("*"))]
-    names = {
-        path.read_bytes(): "_".join(path.relative_to(top).parts)
-        for top, path in reversed(paths)
-        if path.is_file() and "right" not in path.parts
-    }
     Path(folder).mkdir()
-    for contents, name in names.items():
-        if contents.startswith(b"TZif"):
-            Path(folder, name).write_bytes(contents)
+    for name, path in installed_zones(excepted=["right"]):
+        Path(folder, "_".join(name.parts)).write_bytes(path.read_bytes())
     return any(Path(folder).iterdir())
 
 
@@ -162,12 +148,6 @@ RULES = [
     "<+1030>-10:30<+11>-11,M10.1.0,M4.1.0",
     "<+00>0<+02>-2,M3.5.0/1,M10.5.0/3",
 ]
-
-
-def type_text(type_):
-    hours, minutes = divmod(abs(type_.offset) // 60, 60)
-    sign = "-" if type_.offset < 0 else "+"
-    return f"{sign}{hours:02}:{minutes:02} {type_.name}{' dst' * type_.is_dst}"
 
 
 def draw_list(rng):

@@ -10,22 +10,16 @@ import sys
 from collections import Counter, namedtuple
 from datetime import datetime, timezone
 from itertools import pairwise
-from pathlib import Path
 from zoneinfo._zoneinfo import ZoneInfo as PureZoneInfo  # It raises where the C one overruns.
 
 from readers import libc_answers, python_zone, run
+from zones import DAY, HOUR, Type, clock_text, new_year, type_text, write_version_1
 
-HOUR, DAY = 3600, 86400
 NAMES = ["AHST", "HST", "HDT", "CEST", "EST", "+0545", "-03", "LongName"]
 
-Type = namedtuple("Type", "offset name is_dst")
 Change = namedtuple("Change", "day time")
 Rule = namedtuple("Rule", "standard daylight start end", defaults=[None] * 3)
 Zone = namedtuple("Zone", "initial transitions rule leaps")
-
-
-def new_year(year):
-    return calendar.timegm((year, 1, 1, 0, 0, 0))
 
 
 def year_of(instant):
@@ -92,22 +86,13 @@ def excused_readers(zone):
     return set()
 
 
-def clock(seconds):
-    size = abs(seconds)
-    return f"{'-' if seconds < 0 else '+'}{size // HOUR:02}:{size // 60 % 60:02}:{size % 60:02}"
-
-
-def type_text(type_):
-    return f"{clock(type_.offset).removesuffix(':00')} {type_.name}{' dst' * type_.is_dst}"
-
-
 def list_text(zone):
     lines = [f"initial {type_text(zone.initial)}"]
     lines += [f"@{at} {type_text(to)}" for at, to in zone.transitions]
     lines += [f"leap {at + done} {done + 1}" for done, at in enumerate(zone.leaps)]
     if zone.rule:
-        types = "".join(f"<{to.name}>{clock(-to.offset)}" for to in zone.rule[:2] if to)
-        changes = "".join(f",{change.day}/{clock(change.time)}" for change in zone.rule[2:] if change)
+        types = "".join(f"<{to.name}>{clock_text(-to.offset)}" for to in zone.rule[:2] if to)
+        changes = "".join(f",{change.day}/{clock_text(change.time)}" for change in zone.rule[2:] if change)
         lines.append(f"rule {types}{changes}")
     return "\n".join(lines)
 
@@ -238,8 +223,7 @@ def check(zone, year, rng):
         shown = run("to-local", "built", f"@{instant}")
         assert shown.endswith(type_text(type_at(zone, instant)) + "\n"), (instant, shown)
 
-    # With its version changed to 1, a file shows readers only its 32-bit section.
-    Path("narrow").write_bytes(b"TZif\0" + Path("built").read_bytes()[5:])
+    write_version_1("built", "narrow")
     reached = [at for at in instants if abs(at) < 2**31 - DAY]
     check_readers(zone, "narrow", reached, changes, has_rule=False)
 

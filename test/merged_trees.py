@@ -1,16 +1,13 @@
 #!/usr/bin/env python3
 """Tries trim-tree --merge on a real disk, against a plain model and other readers."""
-import calendar
 import os
 import struct
 import subprocess
-import zoneinfo
 from datetime import datetime, timedelta
 from pathlib import Path
 
 from readers import libc_answers, python_zone, run
-
-DAY = 86400
+from zones import DAY, INSTALLED_TREES, new_year
 
 
 def trimmed_tree(source, out, *options):
@@ -50,7 +47,7 @@ def check_model(top):
 
 def answers(path, first_year, last_year):
     """Returns what other readers say of the years, in UTC and on the zone's clocks."""
-    first, end = (calendar.timegm((year, 1, 1, 0, 0, 0)) for year in (first_year, last_year + 1))
+    first, end = new_year(first_year), new_year(last_year + 1)
     edges = [edge + step for edge in (first, end) for step in range(-DAY + 900, DAY, 1800)]
     instants = edges + list(range(first + DAY, end, 10 * DAY))
     by_libc = [
@@ -96,8 +93,8 @@ def check_large_tree():
 
 
 check_large_tree()
-installed = next((top for top in zoneinfo.TZPATH if Path(top, "UTC").exists()), None)
-if installed:
+if INSTALLED_TREES:
+    installed = INSTALLED_TREES[0]
     check_model(installed)
     for span in [(1911, 1911), (1965, 1969), (1994, 1994), (2027, 2030)]:
         check_readers(installed, *span)

@@ -2,12 +2,10 @@
 """Gives other readers the kinds of file that they were once seen to misread."""
 import os
 import sys
-import zoneinfo
 from pathlib import Path
 
 from readers import PythonReader, dateutil_reader, go_reader, python_zone, run, seconds
-
-HOUR = 3600
+from zones import HOUR, INSTALLED_TREES, write_version_1
 
 
 def trimmed(path, *options):
@@ -35,8 +33,7 @@ def check_last_summer():
         years = ["--from", first, "--to", last]
         expect_type(DATEUTIL, trimmed(ZONES / name, *years, "--fat"), *expected)
 
-    contents = (ZONES / "Australia/Sydney").read_bytes()
-    Path("version-1").write_bytes(b"TZif\0" + contents[5 : contents.index(b"TZif", 4)])
+    write_version_1(ZONES / "Australia/Sydney", "version-1")
     expect_type(DATEUTIL, trimmed("version-1", "--from", 2027, "--to", 2030), "2030-11-15", 11, "AEDT")
 
     run("build", "-", "-o", "built", "--fat", stdin=run("inspect", ZONES / "Australia/Sydney"))
@@ -76,7 +73,7 @@ def check_no_growth():
         assert Path(path).stat().st_size == size, options
 
 
-ZONES = next((Path(top) for top in zoneinfo.TZPATH if Path(top, "UTC").exists()), None)
+ZONES = INSTALLED_TREES[0] if INSTALLED_TREES else None
 DATEUTIL, GO = dateutil_reader(), go_reader()
 if not (ZONES and DATEUTIL and GO):
     Path(os.environ["SKIP_FILE"]).write_text("it needs the time zone files, dateutil and Go")

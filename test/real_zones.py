@@ -4,21 +4,14 @@ import calendar
 import os
 import struct
 import sys
-import zoneinfo
 from datetime import datetime, timezone
 from pathlib import Path
 
 from readers import libc_answers, python_zone, run
+from zones import DAY, installed_zones, new_year, write_version_1
 
 SPANS = [(1900, 1945), (1960, 1968), (1995, 2012), (2027, 2035), (2080, 2090)]
 LAST_32_BIT_TIME = 2**31 - 1
-
-
-def installed_zones():
-    """Returns a path for each different TZif file."""
-    paths = [path for top in zoneinfo.TZPATH for path in sorted(Path(top).rglob("*"))]
-    by_contents = {path.read_bytes(): path for path in paths if path.is_file()}
-    return [path for contents, path in by_contents.items() if contents.startswith(b"TZif")]
 
 
 def python_answers(path, instants):
@@ -33,9 +26,9 @@ def expect_same(original, copy, instants):
             assert old == new, (original, copy, answers.__name__, instant, old, new)
 
 
-def new_year(year, path):
+def new_year_in_file(year, path):
     """Returns when the year starts in UTC, counting leap seconds if the file does."""
-    instant = calendar.timegm((year, 1, 1, 0, 0, 0))
+    instant = new_year(year)
     [(*local, offset, _)] = libc_answers(path, [instant])
     leap_seconds = instant + offset - calendar.timegm(local)
     return instant + leap_seconds
@@ -43,7 +36,7 @@ def new_year(year, path):
 
 def check_copies(path, transitions):
     instants = [at + step for at in transitions for step in (-1, 0)]
-    instants += range(new_year(1880, path), new_year(2100, path), 100 * 86400)
+    instants += range(new_year_in_file(1880, path), new_year_in_file(2100, path), 100 * DAY)
 
     run("build", "-", "-o", "rebuilt", stdin=run("inspect", path))
     expect_same(path, "rebuilt", instants)
@@ -53,13 +46,12 @@ def check_copies(path, transitions):
     run("compare", "--32-bit", path, "whole", "--from", 1902, "--to", 2037)
     expect_same(path, "whole", instants)
 
-    # With its version changed to 1, a file shows readers only its 32-bit section.
-    Path("narrow").write_bytes(b"TZif\0" + Path("whole").read_bytes()[5:])
+    write_version_1("whole", "narrow")
     expect_same(path, "narrow", [at for at in instants if abs(at) <= LAST_32_BIT_TIME])
 
     for first_year, last_year in SPANS:
         name = f"from_{first_year}"
-        first, last = new_year(first_year, path), new_year(last_year + 1, path) - 1
+        first, last = new_year_in_file(first_year, path), new_year_in_file(last_year + 1, path) - 1
         run("trim", path, "--from", first_year, "--to", last_year, "-o", name)
         expect_same(path, name, [first, last] + [at for at in instants if first <= at <= last])
 
@@ -85,7 +77,7 @@ if not zones:
     Path(os.environ["SKIP_FILE"]).write_text("no time zone files are installed")
     sys.exit()
 
-for path in zones:
+for _, path in zones:
     contents = path.read_bytes()
     leap_count, transition_count = struct.unpack_from(">II", contents, 28)
     transitions = struct.unpack_from(f">{transition_count}i", contents, 44)

@@ -3,10 +3,10 @@
 import os
 import select
 import subprocess
-import zoneinfo
 from pathlib import Path
 
 from readers import run
+from zones import INSTALLED_TREES
 
 PROGRAM = os.environ["PROGRAM"]
 NEW_YORK = (Path(__file__).parent / "data/New_York").read_bytes()
@@ -125,6 +125,5 @@ check_trimmed("linked/", "in/../in-private", excepted=["\udcff"], umask=0o077)
 check_refusals()
 check_lost_reports()
 check_large_tree()
-for number, top in enumerate(zoneinfo.TZPATH):
-    if Path(top, "UTC").exists():
-        check_trimmed(top, f"installed-{number}", excepted=["right", "posix", "localtime"])
+for number, top in enumerate(INSTALLED_TREES):
+    check_trimmed(top, f"installed-{number}", excepted=["right", "posix", "localtime"])
