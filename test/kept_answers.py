@@ -14,7 +14,7 @@ from datetime import datetime
 from itertools import pairwise
 from pathlib import Path
 
-from readers import PythonReader, dateutil_reader, go_reader, python_zone, run, seconds
+from readers import installed_readers, run, seconds
 from zones import DAY, HOUR, Type, installed_zones, new_year, type_text
 
 QUARTER = HOUR // 4
@@ -202,8 +202,7 @@ def make_up(folder, seeds):
             check_warning(f"{folder}/{seed}", int(needed[-1].split()[0][1:]), warning)
 
 
-READERS = {"zoneinfo": PythonReader(python_zone), "dateutil": dateutil_reader(), "Go": go_reader()}
-READERS = {name: reader for name, reader in READERS.items() if reader}
+READERS = installed_readers()
 tally, failures = Counter(), []
 build("unlike", ["initial +00:00 unlike"])
 

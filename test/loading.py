@@ -5,9 +5,8 @@ It spells each number of a rule in every way, and draws the bytes of abbreviatio
 """
 import random
 from pathlib import Path
-from zoneinfo._zoneinfo import ZoneInfo as PureZoneInfo
 
-from readers import PythonReader, dateutil_reader, go_reader, python_zone, run
+from readers import FALLBACK, installed_readers, run
 
 RULES = [
     ("<+005>{}", [5]),
@@ -58,13 +57,7 @@ def failing_readers(path):
     return failing
 
 
-READERS = {
-    "zoneinfo": PythonReader(python_zone),
-    "fallback": PythonReader(lambda path: python_zone(path, PureZoneInfo)),
-    "dateutil": dateutil_reader(),
-    "Go": go_reader(),
-}
-READERS = {name: reader for name, reader in READERS.items() if reader}
+READERS = {**installed_readers(), "fallback": FALLBACK}
 
 for number, (text, twin) in enumerate(lists()):
     source, image = Path(f"source-{number}"), Path(f"image-{number}")

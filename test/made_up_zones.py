@@ -10,9 +10,8 @@ import sys
 from collections import Counter, namedtuple
 from datetime import datetime, timezone
 from itertools import pairwise
-from zoneinfo._zoneinfo import ZoneInfo as PureZoneInfo  # It raises where the C one overruns.
 
-from readers import libc_answers, python_zone, run
+from readers import FALLBACK, ZONEINFO, libc_answers, run
 from zones import DAY, HOUR, Type, clock_text, new_year, type_text, write_version_1
 
 NAMES = ["AHST", "HST", "HDT", "CEST", "EST", "+0545", "-03", "LongName"]
@@ -160,12 +159,9 @@ def libc_types(path, times):
 
 def python_types(path, times, unnamed):
     """Python finds a name by local time, so near `unnamed` only its clock is returned."""
-    python_zone(path, PureZoneInfo)
-    zone = python_zone(path)
-    for time in times:
-        local = datetime.fromtimestamp(time, zone)
-        offset = calendar.timegm(local.replace(tzinfo=None).timetuple()) - time
-        yield (offset,) if any(abs(time - at) < 4 * DAY for at in unnamed) else (offset, local.tzname())
+    FALLBACK.load(path)  # It raises where the C one overruns.
+    for time, (offset, _, name) in zip(times, ZONEINFO.types(path, times)):
+        yield (offset,) if any(abs(time - at) < 4 * DAY for at in unnamed) else (offset, name)
 
 
 def check_readers(zone, path, instants, changes, has_rule=True):

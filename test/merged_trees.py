@@ -3,10 +3,9 @@
 import os
 import struct
 import subprocess
-from datetime import datetime, timedelta
 from pathlib import Path
 
-from readers import libc_answers, python_zone, run
+from readers import ZONEINFO, libc_answers, run
 from zones import DAY, INSTALLED_TREES, new_year
 
 
@@ -54,10 +53,7 @@ def answers(path, first_year, last_year):
         (instant, local) for instant, local in zip(instants, libc_answers(path, instants))
         if first <= instant < end or first_year <= local[0] <= last_year
     ]
-
-    zone = python_zone(path)
-    times = [datetime(1970, 1, 1) + timedelta(seconds=at) for at in instants if first <= at < end]
-    return by_libc, [(zone.utcoffset(local), zone.tzname(local)) for local in times]
+    return by_libc, ZONEINFO.types_by_clock(path, [at for at in instants if first <= at < end])
 
 
 def check_readers(top, first_year, last_year):

@@ -4,7 +4,7 @@ import os
 import sys
 from pathlib import Path
 
-from readers import PythonReader, dateutil_reader, go_reader, python_zone, run, seconds
+from readers import ZONEINFO, installed_readers, run, seconds
 from zones import HOUR, INSTALLED_TREES, write_version_1
 
 
@@ -64,7 +64,7 @@ def check_join_as_clocks_go_back():
             """
         run("build", "-", "-o", "built", stdin=listed)
         path = trimmed("built", "--from", 2027)
-        expect_instant(PythonReader(python_zone), path, "2027-10-31T03:30", "2027-10-31T01:30")
+        expect_instant(ZONEINFO, path, "2027-10-31T03:30", "2027-10-31T01:30")
 
 
 def check_no_growth():
@@ -74,7 +74,8 @@ def check_no_growth():
 
 
 ZONES = INSTALLED_TREES[0] if INSTALLED_TREES else None
-DATEUTIL, GO = dateutil_reader(), go_reader()
+READERS = installed_readers()
+DATEUTIL, GO = READERS.get("dateutil"), READERS.get("Go")
 if not (ZONES and DATEUTIL and GO):
     Path(os.environ["SKIP_FILE"]).write_text("it needs the time zone files, dateutil and Go")
     sys.exit()

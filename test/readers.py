@@ -6,7 +6,9 @@ import subprocess
 import time
 import zoneinfo
 from datetime import datetime, timedelta, timezone
+from importlib.util import find_spec
 from pathlib import Path
+from zoneinfo._zoneinfo import ZoneInfo as PureZoneInfo
 
 EPOCH = datetime.fromtimestamp(0, timezone.utc)
 
@@ -30,23 +32,22 @@ def libc_answers(path, instants):
     return [(*local, local.tm_gmtoff, local.tm_zone) for local in times]
 
 
-def python_zone(path, reader=zoneinfo.ZoneInfo):
-    with open(path, "rb") as file:
-        return reader.from_file(file)
-
-
 class PythonReader:
-    """Asks one of Python's readers. `load` takes a path, and returns a tzinfo."""
+    """Asks one of Python's readers. `from_file` takes an open file, and returns a tzinfo."""
 
     finds_both = True
 
-    def __init__(self, load):
-        self.load = load
+    def __init__(self, from_file):
+        self.from_file = from_file
+
+    def load(self, path):
+        with open(path, "rb") as file:
+            return self.from_file(file)
 
     def types(self, path, instants):
         """Returns each instant's offset by its clock, its offset by name, and its abbreviation."""
         zone = self.load(path)
-        times = [(EPOCH + timedelta(seconds=at)).astimezone(zone) for at in instants]
+        times = [utc_time(at).astimezone(zone) for at in instants]
         return [
             (clock_seconds(local) - at, int(local.utcoffset().total_seconds()), local.tzname())
             for at, local in zip(instants, times)
@@ -54,9 +55,24 @@ class PythonReader:
 
     def instants(self, path, clocks):
         """Returns the set of instants that it finds for each local time."""
-        zone = self.load(path)
-        times = [(EPOCH + timedelta(seconds=clock)).replace(tzinfo=zone) for clock in clocks]
+        times = self.local_times(path, clocks)
         return [{int(local.replace(fold=fold).timestamp()) for fold in (0, 1)} for local in times]
+
+    def types_by_clock(self, path, clocks):
+        """Returns the first offset and abbreviation that it finds for each local time."""
+        return [(local.utcoffset(), local.tzname()) for local in self.local_times(path, clocks)]
+
+    def local_times(self, path, clocks):
+        zone = self.load(path)
+        return [utc_time(clock).replace(tzinfo=zone) for clock in clocks]
+
+
+ZONEINFO = PythonReader(zoneinfo.ZoneInfo.from_file)
+FALLBACK = PythonReader(PureZoneInfo.from_file)  # Python only uses this without its C module.
+
+
+def utc_time(instant):
+    return EPOCH + timedelta(seconds=instant)
 
 
 def clock_seconds(local):
@@ -65,15 +81,6 @@ def clock_seconds(local):
 
 def seconds(text):
     return clock_seconds(datetime.fromisoformat(text))
-
-
-def dateutil_reader():
-    """It reads only the 32-bit section. Returns None if it isn't installed."""
-    try:
-        from dateutil import tz
-    except ImportError:
-        return None
-    return PythonReader(lambda path: tz.tzfile(str(path)))
 
 
 class GoReader:
@@ -99,6 +106,13 @@ class GoReader:
         return [{instant} for instant in self.ask("instants", path, *clocks)]
 
 
-def go_reader():
-    """Returns None if Go isn't installed."""
-    return GoReader() if shutil.which("go") else None
+def installed_readers():
+    """Returns zoneinfo, and whichever of dateutil and Go are installed, by name."""
+    readers = {"zoneinfo": ZONEINFO}
+    if find_spec("dateutil"):
+        from dateutil import tz
+
+        readers["dateutil"] = PythonReader(tz.tzfile)  # It reads only the 32-bit section.
+    if shutil.which("go"):
+        readers["Go"] = GoReader()
+    return readers

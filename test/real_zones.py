@@ -4,24 +4,19 @@ import calendar
 import os
 import struct
 import sys
-from datetime import datetime, timezone
+from datetime import timedelta, timezone
 from pathlib import Path
 
-from readers import libc_answers, python_zone, run
+from readers import ZONEINFO, libc_answers, run, utc_time
 from zones import DAY, installed_zones, new_year, write_version_1
 
 SPANS = [(1900, 1945), (1960, 1968), (1995, 2012), (2027, 2035), (2080, 2090)]
 LAST_32_BIT_TIME = 2**31 - 1
-
-
-def python_answers(path, instants):
-    zone = python_zone(path)
-    times = [datetime.fromtimestamp(instant, zone) for instant in instants]
-    return [(local.utcoffset(), local.tzname()) for local in times]
+ISO = "%Y-%m-%dT%H:%M:%S"
 
 
 def expect_same(original, copy, instants):
-    for answers in [libc_answers, python_answers]:
+    for answers in [libc_answers, ZONEINFO.types]:
         for instant, old, new in zip(instants, answers(original, instants), answers(copy, instants)):
             assert old == new, (original, copy, answers.__name__, instant, old, new)
 
@@ -57,19 +52,17 @@ def check_copies(path, transitions):
 
 
 def check_conversions(path, transition):
-    zone = python_zone(path)
-    local = datetime.fromtimestamp(transition, zone)
-    assert run("to-local", path, f"@{transition}").split()[:2] == [local.isoformat(), local.tzname()]
+    (_, before, _), (by_clock, after, name) = ZONEINFO.types(path, [transition - 1, transition])
+    local = utc_time(transition + by_clock).replace(tzinfo=timezone(timedelta(seconds=after)))
+    assert run("to-local", path, f"@{transition}").split()[:2] == [local.isoformat(), name]
 
     # This is the first local time that the transition skips or repeats.
-    before = datetime.fromtimestamp(transition - 1, zone)
-    utc = datetime.fromtimestamp(transition, timezone.utc)
-    wall = (utc + min(before.utcoffset(), local.utcoffset())).replace(tzinfo=None)
-    guesses = {wall.replace(tzinfo=zone, fold=fold).astimezone(timezone.utc) for fold in (0, 1)}
-    expected = sorted(at for at in guesses if at.astimezone(zone).replace(tzinfo=None) == wall)
-    output = run("to-utc", path, wall.isoformat(), exit_code=0 if expected else 1)
-    found = [line.split()[0] for line in output.splitlines()]
-    assert found == [f"{at:%Y-%m-%dT%H:%M:%SZ}" for at in expected], (path, wall, found)
+    clock = transition + min(before, after)
+    guesses = sorted(*ZONEINFO.instants(path, [clock]))
+    shown = zip(guesses, ZONEINFO.types(path, guesses))
+    expected = [f"{utc_time(at):{ISO}}Z" for at, (offset, _, _) in shown if at + offset == clock]
+    output = run("to-utc", path, f"{utc_time(clock):{ISO}}", exit_code=0 if expected else 1)
+    assert [line.split()[0] for line in output.splitlines()] == expected, (path, clock, output)
 
 
 zones = installed_zones()
