@@ -1,7 +1,9 @@
 #!/usr/bin/env python3
-"""Gives other readers the kinds of file that they were once seen to misread."""
+"""Gives other readers the kinds of file that they were once seen to misread.
+
+A check is only left out if something that it needs itself isn't installed.
+"""
 import os
-import sys
 from pathlib import Path
 
 from readers import ZONEINFO, installed_readers, run, seconds
@@ -76,12 +78,20 @@ def check_no_growth():
 ZONES = INSTALLED_TREES[0] if INSTALLED_TREES else None
 READERS = installed_readers()
 DATEUTIL, GO = READERS.get("dateutil"), READERS.get("Go")
-if not (ZONES and DATEUTIL and GO):
-    Path(os.environ["SKIP_FILE"]).write_text("it needs the time zone files, dateutil and Go")
-    sys.exit()
 
-check_last_summer()
-check_first_autumn()
-check_join_in_mid_season()
-check_join_as_clocks_go_back()
-check_no_growth()
+left_out = []
+for check, needs in [
+    (check_last_summer, [ZONES, DATEUTIL]),
+    (check_first_autumn, [ZONES, DATEUTIL]),
+    (check_join_in_mid_season, [ZONES, GO]),
+    (check_join_as_clocks_go_back, []),
+    (check_no_growth, [ZONES]),
+]:
+    if all(needs):
+        check()
+    else:
+        left_out.append(check.__name__)
+
+if left_out:
+    reason = f"the zones, dateutil or Go is missing, so it left out {', '.join(left_out)}"
+    Path(os.environ["SKIP_FILE"]).write_text(reason)
