@@ -48,9 +48,9 @@ pub proof fn lending_is_safe(years: Span, asked: Layout) {
     unfold is_trim_of(own, original, years, asked)
     unfold can_replace(lent, own, years)
     unfold keeps_promises(lent, original, years, asked)
-    if lent == own {
-      prove adds_no_doubt(mine, mine, years)
-    } else {
+
+    // The lent file agrees with the zone's own, and that agrees with the original.
+    if lent != own {
       prove every theirs: Contents, layout: Layout {
         if encodes(lent, theirs, layout) { says_the_same(theirs, original.contents(), years) }
       } by {

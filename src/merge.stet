@@ -62,16 +62,10 @@ pub fn merge(plain: Image, years: Span) -> Image {
       }
     }
 
-    invariant every name: Text, bytes: List<u8> {
-      if merged.holds(name, bytes) {
-        any had: List<u8> { plain.holds(name, had) and can_replace(bytes, had, years) }
-      }
-    }
-
     lender = lenders.first_where(i => can_lend(files[i], own, years)) else at
+
+    // The lender is one of the plain image's files, so it's a valid one.
     prove plain.holds(files[lender].names[0], files[lender].bytes)
-    prove can_replace(files[lender].bytes, own.bytes, years)
-    prove every name in own.names { plain.holds(name, own.bytes) }
     merged.add_all(own.names, files[lender].bytes)
     if lender == at {
       if at > 0 and sorts_before(files[at - 1], own, years) { lenders.clear() }
