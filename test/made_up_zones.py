@@ -230,7 +230,7 @@ def check(zone, year, rng):
     check_readers(zone, "trimmed", [at for at in instants if start <= at < end], changes)
 
 
-# glibc says EST for this zone in July 1969, which is the first limit in README.md.
+# glibc says EST for this zone in July 1969, which is its first limit in README.md.
 EST, EDT = Type(-5 * HOUR, "EST", False), Type(-4 * HOUR, "EDT", True)
 US_RULE = Rule(EST, EDT, Change("M3.2.0", 2 * HOUR), Change("M11.1.0", 2 * HOUR))
 
